@@ -1,0 +1,25 @@
+// strandmap [FILE]
+import cli
+import io
+import system
+import ./panel
+
+// Checks a list of plant varieties. Each line of FILE, or of standard input, is one variety, as in
+// "Ler-0: A C- B- D", where a - marks a segment that's read backward.
+data Options { file: cli.FileOrDash? }
+
+Options is cli.Cli { file as "FILE" }
+
+fn report(exit_code: u8, message: Str) -> u8 {
+  io.report(exit_code, "strandmap: {system.unquoted_line(message)}")
+}
+
+fn main() -> u8 {
+  options = cli.read<Options>("strandmap") catch e { return cli.report(e) }
+  source = if options.file is some(file) { file.path() } else { none }
+
+  input = io.reader_or_stdin(source).read_all() catch e { return report(2, "{e}") }
+  described = panel.parse(input) catch e { return report(1, e.message()) }
+  Console.print("{described.varieties.size} varieties, {described.segment_names.size} segments")
+  0
+}

@@ -1,0 +1,133 @@
+// A panel is the set of varieties that a laboratory describes, one on each line of a file:
+//
+//     Col-0: A B C D    # a comment
+//     Ler-0: A C- B- D
+import unicode
+
+// A segment's position in `Panel.segment_names`.
+pub type Segment = Size
+
+pub type Direction = forward | backward
+
+// One reading of a segment by a variety.
+pub data Pass { segment: Segment, direction: Direction }
+
+pub data Variety { name: Text, passes: List<Pass> }
+
+// The segments are numbered in the order that the file first names them.
+pub data Panel { segment_names: List<Text>, varieties: List<Variety> }
+
+pub type Problem =
+  | not_utf8
+  | control_character
+  | no_colon
+  | no_name
+  | no_segments(variety: Text)
+  | name_taken(variety: Text)
+  | stray_sign(word: Text)
+  | odd_dash(word: Text)
+  | second_name(word: Text)
+
+pub type Error = bad_line(line_number: Int, problem: Problem) | no_varieties
+
+pub fn Error.message(self) -> Text {
+  match self {
+    :bad_line(line_number, problem) => "line {line_number}: {problem.message()}"
+    :no_varieties => "there are no varieties to draw"
+  }
+}
+
+fn Problem.message(self) -> Text {
+  match self {
+    :not_utf8 => "the text isn't UTF-8"
+    :control_character => "the line has a control character"
+    :no_colon => "expected a name, a colon and segments, as in 'Col-0: A B- C'"
+    :no_name => "expected a variety's name before the colon"
+    :no_segments(variety) => "'{variety}' has no segments"
+    :name_taken(variety) => "there's already a variety called '{variety}'"
+    :stray_sign(word) => "in '{word}', expected a segment's name and then at most one + or -"
+    :odd_dash(word) => "'{word}' ends in a dash, but only a plain - means backward"
+    :second_name(word) => "'{word}' looks like another variety, which needs its own line"
+  }
+}
+
+pub fn parse(input: [u8]) -> Panel {
+  var segments = Map<Text, Segment>(), names = Set<Text>(), varieties = List<Variety>()
+  for index, bytes in (input.strip_prefix("\u{feff}") else input).split('\n').list() {
+    variety = parse_line(bytes, edit segments) catch problem {
+      fail Error.bad_line(index + 1, problem)
+    }
+
+    if variety is some(found) {
+      if names.has(found.name) { fail Error.bad_line(index + 1, :name_taken(found.name)) }
+      names.add(found.name)
+      varieties.push(found)
+    }
+  }
+
+  if varieties.is_empty() { fail Error.no_varieties }
+  Panel { segment_names: segments.keys(), varieties }
+}
+
+// Returns none for a line that's blank or only a comment.
+fn parse_line(bytes: [u8], edit segments: Map<Text, Segment>) -> Variety? {
+  whole = bytes.utf8() else fail Problem.not_utf8
+  if whole.trim_end().char_list().any(c => c != '\t' and c.is_unsafe_to_print()) {
+    fail Problem.control_character
+  }
+
+  line = unicode.trim(without_comment(whole))
+  if line.is_empty() { return none }
+
+  (before, some(list)) = line.cut(':') else fail Problem.no_colon
+  name = unicode.words(before).join(" ")
+  if name.is_empty() { fail Problem.no_name }
+
+  var passes = List<Pass>()
+  for word in unicode.words(list.replace(",", " ")) {
+    (segment_name, direction) = parse_word(word)
+    next_number = segments.size
+    passes.push(Pass { segment: segments.get_or_insert(segment_name, next_number), direction })
+  }
+
+  if passes.is_empty() { fail Problem.no_segments(name) }
+  Variety { name, passes }
+}
+
+// A # inside a word is part of a name, as in the pangenome style `Col-0#1#chr4`.
+fn without_comment(line: Str) -> Str {
+  var starts_word = true
+  for (at, c) in unicode.char_indices(line) {
+    if c == '#' and starts_word { return line[..at] }
+    starts_word = c.is_space()
+  }
+
+  line
+}
+
+// A slip such as `-B` or `B–` is refused, since it would be drawn as a new segment, read forward.
+fn parse_word(word: Str) -> (Str, Direction) {
+  (name, direction) = if word.strip_suffix("-") is some(rest) {
+    (rest, Direction.backward)
+  } else {
+    (word.trim_suffix("+"), Direction.forward)
+  }
+
+  characters = name.char_list()
+  (some(first), some(last)) =
+    (characters.first(), characters.last()) else fail Problem.stray_sign(word)
+  if first is '+' | '-' or last is '+' | '-' { fail Problem.stray_sign(word) }
+  if last is '\u{2010}'..='\u{2015}' | '\u{2212}' | '\u{ff0d}' { fail Problem.odd_dash(word) }
+  if last == ':' { fail Problem.second_name(word) }
+  (name, direction)
+}
+
+// Writes the passes as a file would, as in "A C- B- D".
+pub fn Panel.spell(self, passes: [Pass]) -> Text {
+  words = passes.map(pass => {
+    sign = if pass.direction is :backward { "-" } else { "" }
+    "{@segment_names[pass.segment]}{sign}"
+  })
+
+  words.join(" ")
+}

@@ -1,0 +1,39 @@
+import ./samples { Lists }
+
+// Parses the text, and writes it out again in a standard form.
+fn tidied(text: [u8]) -> Text {
+  panel = parse(text)
+  panel.varieties.map(variety => "{variety.name}: {panel.spell(variety.passes)}").join("; ")
+}
+
+test "segments are numbered as they first appear" {
+  panel = parse("x: B A-\ny: A")
+  expect panel.segment_names == ["B", "A"]
+  expect panel.varieties[0].passes
+    == [Pass { segment: 0, direction: :forward }, Pass { segment: 1, direction: :backward }]
+  expect panel.varieties[1].passes == [Pass { segment: 1, direction: :forward }]
+}
+
+test tidied {
+  "x: A+,B-, C"                              => "x: A B- C"
+  "\u{feff}x:A\r\n\r\n# note\r\ny:\tB # why" => "x: A; y: B"
+  " Golden \t Promise : A\u{a0}B"            => "Golden Promise: A B"
+  "Col-0#1: chr4:10-20- Ω a A"               => "Col-0#1: chr4:10-20- Ω a A"
+}
+
+test "a mistake is refused with its line number" {
+  expect parse("x: A\n\nA B") fails :bad_line(3, :no_colon)
+  expect parse(": A") fails :bad_line(1, :no_name)
+  expect parse("x: , # none") fails :bad_line(1, :no_segments("x"))
+  expect parse("x: A\nx : A") fails :bad_line(2, :name_taken("x"))
+  expect parse("x: A y: B") fails :bad_line(1, :second_name("y:"))
+  expect parse("x: A B–") fails :bad_line(1, :odd_dash("B–"))
+  expect parse("# old Mac\rx: A\ry: B") fails :bad_line(1, :control_character)
+  expect parse(['x', ':', 'A', '\n', 0xff]) fails :bad_line(2, :not_utf8)
+  expect parse("x: A {each("-", "+", "-B", "B--", "B-+")}") fails :bad_line(1, :stray_sign(_))
+  expect parse(each("", "# nothing\n")) fails :no_varieties
+}
+
+test "every list is read as it was written" (lists: Lists) {
+  expect tidied(samples.file(lists)) == samples.file(lists).trim().replace("\n", "; ")
+}
