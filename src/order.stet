@@ -1,0 +1,156 @@
+// Finds the left-to-right order of the segments. The best order is too costly to search for, so
+// this holds an election by "ranked pairs": the varieties vote on which of two segments comes
+// first, and the results are adopted from the most votes down, except any that contradicts those
+// before it.
+import graph
+import ./panel { Pass, Segment }
+import ./strands { Strand }
+
+// `earlier` should be somewhere to the left of `later`, say this many varieties.
+data Link { earlier: Segment, later: Segment, votes: Int }
+
+// Returns every segment once, from left to right.
+pub fn find(gathered: [Strand], is_flipped: [Bool]) -> List<Segment> {
+  var carriers = List.filled(is_flipped.size, 0)
+  for strand in gathered {
+    for segment in Set.of(strand.passes.map(pass => pass.segment)) {
+      carriers[segment] += strand.varieties.size
+    }
+  }
+
+  ballots = gathered.map(strand => ballot(strand.passes, is_flipped, carriers))
+  links = count_votes(gathered, ballots, carriers).sorted_by(link => -link.votes)
+  starts = ballots.flat_map(segments => segments.map(segment => Int(segment)))
+
+  // The first guess only saves time, since a link that it already obeys needs no search.
+  var ranking = Ranking.new(depth_first_order(is_flipped.size, links, starts))
+  var adopted = List<Link>()
+  for link in links {
+    if ranking.adopt(link) { adopted.push(link) }
+  }
+
+  depth_first_order(is_flipped.size, adopted, starts)
+}
+
+// The order that one strand votes for: its segments without repeats, and with each stretch that it
+// runs leftward put back the other way. So `A C- B- D` votes for `A B C D`.
+fn ballot(passes: [Pass], is_flipped: [Bool], carriers: [Int]) -> List<Segment> {
+  var segments = passes.map(pass => pass.segment), at = 0
+  while at < passes.size {
+    if strands.heading(passes[at], is_flipped) is :left {
+      size = leftward_size(passes[at..], is_flipped, carriers)
+      segments[at..at + size].reverse()
+      at += size
+    } else {
+      at += 1
+    }
+  }
+
+  Set.of(segments).keys()
+}
+
+// The length of the leftward stretch that `passes` begins with. A rare segment that's only seen
+// inside an inversion gets flipped, and so runs rightward, but it's still part of that stretch.
+fn leftward_size(passes: [Pass], is_flipped: [Bool], carriers: [Int]) -> Int {
+  var last = 0
+  for at in 1..passes.size {
+    pass = passes[at]
+    if strands.heading(pass, is_flipped) is :left {
+      last = at
+    } else if pass.direction != passes[last].direction
+        or carriers[pass.segment] >= carriers[passes[last].segment] {
+      break
+    }
+  }
+
+  last + 1
+}
+
+// The pairs that one ballot puts to the vote: each segment and its neighbors, and the nearest ones
+// that more varieties carry. Those keep varieties with different rare segments from splitting the
+// vote on the common segments around them.
+fn nominations(segments: [Segment], carriers: [Int]) -> List<(Segment, Segment)> {
+  var pairs = List<(Segment, Segment)>(), waiting = List<Segment>()
+  for segment in segments {
+    while waiting.last() is some(earlier) {
+      pairs.push((earlier, segment))
+      if carriers[earlier] >= carriers[segment] { break }
+      _ = waiting.pop()
+    }
+
+    waiting.push(segment)
+  }
+
+  pairs
+}
+
+// A link for each nominated pair, in its winning direction. A tie goes to the first to nominate it.
+fn count_votes(gathered: [Strand], ballots: [List<Segment>], carriers: [Int]) -> List<Link> {
+  // For each segment, its position on each ballot that has it.
+  var positions = List.filled(carriers.size, Map<Int, Int>())
+  for voter, segments in ballots {
+    for position, segment in segments { positions[segment][voter] = position }
+  }
+
+  var links = List<Link>(), counted = Set<(Segment, Segment)>()
+  for segments in ballots {
+    for (first, second) in nominations(segments, carriers) {
+      pair = (min(first, second), max(first, second))
+      if counted.has(pair) { continue }
+      counted.add(pair)
+
+      var ayes = 0, noes = 0
+      for voter, position in positions[first] {
+        other = positions[second].get(voter) else continue
+        votes = gathered[voter].varieties.size
+        if position < other { ayes += votes } else { noes += votes }
+      }
+
+      (earlier, later) = if ayes >= noes { (first, second) } else { (second, first) }
+      links.push(Link { earlier, later, votes: max(ayes, noes) })
+    }
+  }
+
+  links
+}
+
+// An order that obeys all of the links, if they have no cycle. Where they leave a choice, a chain
+// of rare segments stays in one piece, right after the segment that it branches from.
+fn depth_first_order(segment_count: Size, links: [Link], starts: [Int]) -> List<Segment> {
+  var successors = List.filled(segment_count, List<Int>())
+  for link in links { successors[link.earlier].push(link.later) }
+  graph.Graph.of_lists(successors).postorder(starts).reversed().map(node => Segment(node))
+}
+
+// The links that have been adopted, and an order that obeys them. `position` is the inverse of
+// `order`.
+type Ranking { order: List<Segment>, position: List<Int>, successors: List<List<Segment>> }
+
+fn Ranking.new(take order: List<Segment>) -> Ranking {
+  var position = List.filled(order.size, 0)
+  for at, segment in order { position[segment] = at }
+  Ranking { successors: List.filled(order.size, List<Segment>()), order, position }
+}
+
+// Returns false, and changes nothing, if the link contradicts those that were adopted before.
+fn Ranking.adopt(edit self, link: Link) -> Bool {
+  (low, high) = (@position[link.later], @position[link.earlier])
+  if low < high {
+    // Whatever has to follow `later` moves with it, to just past `earlier`.
+    var moving = List.filled(high - low + 1, false)
+    moving[0] = true
+    for at in low..high {
+      if not moving[at - low] { continue }
+      for next in @successors[@order[at]] {
+        if next == link.earlier { return false }
+        if @position[next] < high { moving[@position[next] - low] = true }
+      }
+    }
+
+    @order[low..high + 1].sort_by(segment => moving[@position[segment] - low])
+    for at in low..=high { @position[@order[at]] = at }
+  }
+
+  @successors[link.earlier].push(link.later)
+  true
+}
