@@ -119,6 +119,8 @@ fn count_votes(gathered: [Strand], ballots: [List<Segment>], carriers: [Int]) ->
 fn depth_first_order(segment_count: Size, links: [Link], starts: [Int]) -> List<Segment> {
   var successors = List.filled(segment_count, List<Int>())
   for link in links { successors[link.earlier].push(link.later) }
+
+  // allow(slow-guard): checking the starts costs no more than the search does
   graph.Graph.of_lists(successors).postorder(starts).reversed().map(node => Segment(node))
 }
 
