@@ -1,0 +1,64 @@
+// Threads a strand through the columns. A route only says where the strand goes from left to right,
+// and not at what height. Gap n is just left of column n, so column n lies between gaps n and
+// n + 1.
+import ./panel { Direction, Pass, Segment }
+import ./strands { Heading }
+
+// A level stretch of a strand, from one gap to another. It either runs through a segment, or is a
+// detour past every segment in the columns that it crosses.
+pub data Run { from: Int, to: Int, through: Segment? }
+
+pub fn Run.heading(self) -> Heading {
+  if @from < @to { :right } else { :left }
+}
+
+pub fn Run.columns(self) -> Span { Span { start: min(@from, @to), end: max(@from, @to) } }
+
+// The columns from `start` up to `end`, which is left out.
+pub data Span { start: Int, end: Int }
+
+// A strand turns around wherever a run has the opposite heading from the one before it.
+pub fn thread(passes: [Pass], columns: [Int], is_flipped: [Bool]) -> List<Run> {
+  // Following the route gives back the passes: their segments, directions and repeats.
+  claim result.filter_map(run => reading(run, is_flipped)) == passes
+
+  // The route is unbroken, and it crosses each of its segments in that segment's own column.
+  claim every at in 1..result.size { result[at - 1].to == result[at].from }
+  claim every run in result { is_in_place(run, columns) }
+
+  var runs = List<Run>()
+  for at, pass in passes {
+    invariant runs.filter_map(run => reading(run, is_flipped)) == passes[..at]
+
+    column = columns[pass.segment]
+    (from, to) = match strands.heading(pass, is_flipped) {
+      :right => (column, column + 1)
+      :left => (column + 1, column)
+    }
+
+    if runs.last() is some(last) and last.to != from {
+      runs.push(Run { from: last.to, to: from, through: none })
+    }
+
+    runs.push(Run { from, to, through: pass.segment })
+  }
+
+  runs
+}
+
+// What a reader makes of a run. The arrow on a segment points right, or left if it's flipped, and a
+// strand that travels with the arrow reads the segment forward.
+spec fn reading(run: Run, is_flipped: [Bool]) -> Pass? {
+  segment = try run.through
+  arrow_points_left = try is_flipped.get(segment)
+  travels_left = run.to < run.from
+  direction: Direction = if travels_left == arrow_points_left { :forward } else { :backward }
+  Pass { segment, direction }
+}
+
+spec fn is_in_place(run: Run, columns: [Int]) -> Bool {
+  segment = run.through else return run.from != run.to
+  columns.get(segment) is some(column)
+    and min(run.from, run.to) == column
+    and max(run.from, run.to) == column + 1
+}
