@@ -1,0 +1,59 @@
+// Orders the strands from top to bottom, so that those that share a rearrangement lie side by side
+// and take their detours together.
+import ./panel { Pass }
+import ./strands { Strand }
+
+// Two segment ends that a strand joins, the lower first. Segment n's ends are 2n and 2n + 1, so a
+// junction is the same whichever way it's read.
+type Junction = (Int, Int)
+
+fn junctions(passes: [Pass]) -> Set<Junction> {
+  var found = Set<Junction>()
+  for at in 1..passes.size {
+    exit = 2 * passes[at - 1].segment + if passes[at - 1].direction is :forward { 1 } else { 0 }
+    entry = 2 * passes[at].segment + if passes[at].direction is :forward { 0 } else { 1 }
+    found.add((min(exit, entry), max(exit, entry)))
+  }
+
+  found
+}
+
+// For each strand, its junctions that at most half of the varieties have. Each is given as a rank,
+// from the most widely shared down.
+fn rearrangements(gathered: [Strand]) -> List<List<Int>> {
+  var carriers = Map<Junction, Int>()
+  for strand in gathered {
+    for junction in junctions(strand.passes) {
+      carriers.get_or_insert(junction, 0) += strand.varieties.size
+    }
+  }
+
+  variety_count = gathered.sum(strand => strand.varieties.size)
+  unusual = carriers.entry_list().filter(entry => 2 * entry.value <= variety_count)
+  var ranks = Map<Junction, Int>()
+  for rank, entry in unusual.sorted_by(entry => -entry.value) { ranks[entry.key] = rank }
+
+  gathered.map(strand => {
+    junctions(strand.passes).keys().filter_map(junction => ranks.get(junction)).sorted()
+  })
+}
+
+// Returns the strands' indexes from top to bottom. The families go to the top and the bottom in
+// turn, where their detours cross little, and the strands with no rearrangement are left in the
+// middle.
+pub fn arrange(gathered: [Strand]) -> List<Int> {
+  keys = rearrangements(gathered)
+  everyone = List.filled_by(gathered.size, index => index)
+
+  // If the rearrangements were inherited down a family tree, this sort keeps each branch together.
+  rearranged = everyone
+    .filter(index => not keys[index].is_empty())
+    .sorted_by(index => keys[index] + [Int.max_value()])
+
+  var top = List<Int>(), bottom = List<Int>()
+  for family in rearranged.chunks_by(index => keys[index][0]) {
+    if top.size <= bottom.size { top.extend(family) } else { bottom.extend(family) }
+  }
+
+  top + everyone.filter(index => keys[index].is_empty()) + bottom.reversed()
+}
