@@ -38,10 +38,12 @@ fn rearrangements(gathered: [Strand]) -> List<List<Int>> {
   })
 }
 
-// Returns the strands' indexes from top to bottom. The families go to the top and the bottom in
-// turn, where their detours cross little, and the strands with no rearrangement are left in the
-// middle.
-pub fn arrange(gathered: [Strand]) -> List<Int> {
+// The strands' indexes from top to bottom, in two halves that don't split a family.
+pub data Arrangement { upper: List<Int>, lower: List<Int> }
+
+// The families go to the top and the bottom in turn, where their detours cross little, and the
+// strands with no rearrangement are left in the middle.
+pub fn arrange(gathered: [Strand]) -> Arrangement {
   keys = rearrangements(gathered)
   everyone = List.filled_by(gathered.size, index => index)
 
@@ -55,5 +57,7 @@ pub fn arrange(gathered: [Strand]) -> List<Int> {
     if top.size <= bottom.size { top.extend(family) } else { bottom.extend(family) }
   }
 
-  top + everyone.filter(index => keys[index].is_empty()) + bottom.reversed()
+  plain = everyone.filter(index => keys[index].is_empty())
+  if top.size <= bottom.size { top.extend(plain) } else { bottom.extend(plain) }
+  Arrangement { upper: top, lower: bottom.reversed() }
 }

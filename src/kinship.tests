@@ -1,8 +1,13 @@
 import ./samples { Lists }
 
+fn top_to_bottom(gathered: [Strand]) -> List<Int> {
+  Arrangement { upper, lower } = arrange(gathered)
+  upper + lower
+}
+
 fn arranged(text: Str) -> Text {
   gathered = strands.gather(panel.parse(text).varieties)
-  arrange(gathered).map(index => copy gathered[index].varieties[0].name).join(" ")
+  top_to_bottom(gathered).map(index => copy gathered[index].varieties[0].name).join(" ")
 }
 
 test "strands that share a rearrangement are neighbors, around the plain one" {
@@ -23,5 +28,5 @@ test "a rearrangement is the same from either end" {
 
 test "every strand gets one place" (lists: Lists) {
   gathered = strands.gather(panel.parse(samples.file(lists)).varieties)
-  expect arrange(gathered).sorted() == List.filled_by(gathered.size, index => index)
+  expect top_to_bottom(gathered).sorted() == List.filled_by(gathered.size, index => index)
 }

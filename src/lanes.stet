@@ -1,0 +1,215 @@
+// Gives every run of every strand a lane of its own, and every segment a box around its lanes. The
+// result is in pixels, with y growing downward from an arbitrary origin.
+//
+// Each strand has a home height, which it keeps to where it can. Lanes are grouped into blocks, and
+// each block is piled above or below those that are already in its columns, so none can overlap.
+import ./panel { Segment }
+import ./routes { Run, Span }
+import ./strands { Heading }
+
+pub const lane_gap = 6
+pub const box_header = 20  // The room for a segment's name, above its lanes.
+const box_footer = 4
+const box_margin = 8
+
+pub type Side = above | below
+
+// A strand to be placed. Its turnarounds go on its `side` of the segments.
+pub data Track { runs: List<Run>, width: Int, side: Side }
+
+pub data Extent { top: Int, bottom: Int }
+
+// `levels` has the center line of each run of each track, and `boxes` has each segment's box.
+pub data Heights { levels: List<List<Int>>, boxes: List<Extent> }
+
+type Lane {
+  track: Int,
+  run: Int,
+  is_returning: Bool,  // It heads against the track's overall heading.
+  round: Int = 0,      // How many earlier lanes the track has in this block.
+  is_home: Bool,
+}
+
+// The lanes through one segment, or detours that go the same way around the same columns.
+type Block { span: Span, lanes: List<Lane> = [] }
+
+type DetourKind { size: Int, start: Int, is_loop: Bool, side: Side }
+
+// The tracks are given from top to bottom, and `columns` has each segment's column.
+pub fn stack(tracks: [Track], columns: [Int], column_count: Size) -> Heights {
+  var pile = Pile.new(tracks, column_count)
+  var boxes = List.filled(columns.size, Extent { top: 0, bottom: 0 })
+
+  // The busiest segment in a column goes first, and the others keep to their side of its middle.
+  var middles = List<Int?>.filled(column_count, none)
+  blocks = segment_blocks(tracks, columns)
+  for segment in List.filled_by(blocks.size, at => at).sorted_by(at => -pile.traffic(blocks[at])) {
+    middle = pile.middle(blocks[segment])
+    busiest = middles[columns[segment]] else middle
+    middles[columns[segment]] = busiest
+    side: Side = if middle < busiest { :above } else { :below }
+    room = pile.add(blocks[segment], side, box_margin + box_header, box_footer + box_margin)
+    boxes[segment] = Extent { top: room.top + box_margin, bottom: room.bottom - box_margin }
+  }
+
+  // Short detours go first, so that they nest inside the long ones.
+  spine = middles.map(middle => middle else panic("no column is empty"))
+  detours = detour_blocks(tracks, blocks, pile.homes, spine).entry_list()
+  for detour in detours.sorted_by(entry => (entry.key.size, entry.key.is_loop)) {
+    _ = pile.add(detour.value, detour.key.side, 0, 0)
+  }
+
+  Heights { levels: take pile.levels, boxes }
+}
+
+fn Track.heading(self) -> Heading {
+  if @runs[0].from <= @runs[@runs.size - 1].to { :right } else { :left }
+}
+
+// A track's lanes have to be added one after another.
+fn Block.add(edit self, take lane: Lane) {
+  if @lanes.last() is some(last) and last.track == lane.track { lane.round = last.round + 1 }
+  @lanes.push(lane)
+}
+
+// Strands that turn around together swap their order, as the edges of a folded ribbon do.
+fn Lane.rank(self) -> Int {
+  if @is_returning { -@track } else { @track }
+}
+
+// A track's first pass in its overall heading is at home. Its repeats and reversals run along the
+// edge of the box, next to the detours that lead to them.
+fn segment_blocks(tracks: [Track], columns: [Int]) -> List<Block> {
+  var blocks = columns.map(column => Block { span: Span { start: column, end: column + 1 } })
+  for index, track in tracks {
+    var visited = Set<Segment>()
+    for at, run in track.runs {
+      segment = run.through else continue
+      is_returning = run.heading() != track.heading()
+      is_home = not is_returning and not visited.has(segment)
+      if is_home { visited.add(segment) }
+      blocks[segment].add(Lane { track: index, run: at, is_returning, is_home })
+    }
+  }
+
+  for edit block in blocks {
+    block.lanes.sort_by(lane => match tracks[lane.track].side {
+      _ if lane.is_home => (0, 0, lane.track)
+      :above => (-1, -lane.round, lane.rank())
+      :below => (1, lane.round, lane.rank())
+    })
+  }
+
+  blocks
+}
+
+// A plain skip goes round the nearer side of the segment that it first misses. Any other detour is
+// part of a loop, and stays on its track's side. `spine` is the middle of each column's busiest
+// box.
+fn detour_blocks(
+  tracks: [Track],
+  boxes: [Block],
+  homes: [Int],
+  spine: [Int],
+) -> Map<DetourKind, Block> {
+  var is_home = tracks.map(track => List.filled(track.runs.size, false))
+  for box in boxes {
+    for lane in box.lanes { is_home[lane.track][lane.run] = lane.is_home }
+  }
+
+  var blocks = Map<DetourKind, Block>()
+  for index, track in tracks {
+    for at, run in track.runs {
+      if run.through is not none { continue }
+      span = run.columns()
+      is_returning = run.heading() != track.heading()
+      is_loop = is_returning or not is_home[index][at - 1] or not is_home[index][at + 1]
+      side: Side = if is_loop or homes[index] == spine[span.start] {
+        track.side
+      } else if homes[index] < spine[span.start] {
+        :above
+      } else {
+        :below
+      }
+
+      kind = DetourKind { size: span.end - span.start, start: span.start, is_loop, side }
+      lane = Lane { track: index, run: at, is_returning, is_home: not is_loop }
+      blocks.get_or_insert(kind, Block { span }).add(lane)
+    }
+  }
+
+  // Each round is inside the one before it, so a many-fold repeat is a spiral.
+  for kind, edit block in blocks {
+    block.lanes.sort_by(
+      lane => (if kind.side is :above { lane.round } else { -lane.round }, lane.rank())
+    )
+  }
+
+  blocks
+}
+
+// `taken` is the heights that are in use in each column.
+type Pile { widths: List<Int>, homes: List<Int>, taken: List<Extent?>, levels: List<List<Int>> }
+
+fn Pile.new(tracks: [Track], column_count: Size) -> Pile {
+  widths = tracks.map(track => track.width)
+  Pile {
+    homes: centers(widths),
+    widths,
+    taken: List<Extent?>.filled(column_count, none),
+    levels: tracks.map(track => List.filled(track.runs.size, 0)),
+  }
+}
+
+// The center lines of lanes of these widths, side by side from 0 down.
+fn centers(widths: [Int]) -> List<Int> {
+  var found = List<Int>(), top = 0
+  for width in widths {
+    found.push(top + (width + lane_gap) / 2)
+    top += width + lane_gap
+  }
+
+  found
+}
+
+// The height that the block's lanes fill.
+fn Pile.traffic(self, block: Block) -> Int {
+  block.lanes.sum(lane => @widths[lane.track] + lane_gap)
+}
+
+fn Pile.middle(self, block: Block) -> Int {
+  block.lanes.sum(lane => @homes[lane.track]) / block.lanes.size
+}
+
+// Puts the block as near home as it can be on that side of the pile, with some room above and below
+// its lanes, and returns all that it takes up.
+fn Pile.add(edit self, block: Block, side: Side, room_above: Int, room_below: Int) -> Extent {
+  offsets = centers(block.lanes.map(lane => @widths[lane.track])).map(center => room_above + center)
+  height = room_above + @traffic(block) + room_below
+
+  var top = @straightest_top(block, offsets)
+  for column in block.span.start..block.span.end {
+    taken = @taken[column] else continue
+    top = if side is :above { min(top, taken.top - height) } else { max(top, taken.bottom) }
+  }
+
+  room = Extent { top, bottom: top + height }
+  for edit taken in @taken[block.span.start..block.span.end] {
+    before = taken else room
+    taken = Extent { top: min(before.top, room.top), bottom: max(before.bottom, room.bottom) }
+  }
+
+  for at, lane in block.lanes { @levels[lane.track][lane.run] = top + offsets[at] }
+  room
+}
+
+// The top that bends the block's strands least: the median of those that would put each at home.
+fn Pile.straightest_top(self, block: Block, offsets: [Int]) -> Int {
+  has_home = block.lanes.any(lane => lane.is_home)
+  var tops = List<Int>()
+  for at, lane in block.lanes {
+    if lane.is_home or not has_home { tops.push(@homes[lane.track] - offsets[at]) }
+  }
+
+  tops.sorted()[tops.size / 2]
+}
