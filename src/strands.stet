@@ -75,10 +75,10 @@ spec fn backward_in(passes: [Pass], segment: Segment) -> Int {
   passes.count(pass => pass.segment == segment and pass.direction is :backward)
 }
 
-// The way that a strand travels across the picture.
-pub table Heading | opposite: Heading {
-  right           | :left
-  left            | :right
+// The way that a strand travels across the picture. `sign` is that of the change in x.
+pub table Heading | opposite: Heading | sign: Int {
+  right           | :left             | 1
+  left            | :right            | -1
 }
 
 // A segment is read forward from left to right, unless it's flipped.

@@ -1,0 +1,199 @@
+// Spreads the plan out from left to right, and traces each strand's center line in pixels.
+//
+// A gap between two columns has five zones, which keep unlike things from running into each other:
+//
+//     column | turnarounds | labels | bends | labels | turnarounds | column
+import ./plan { Plan }
+import ./routes { Run }
+import ./strands { Heading }
+import ./lanes
+
+const box_clearance = 8  // Between a box and the nearest turnaround or tip.
+const min_bend_width = 20
+const max_radius = 36
+
+pub data Point { x: Int, y: Int }
+
+pub type Step =
+  | bend(from: Point, to: Point)  // An S-curve from one height to another.
+  | turn(Turn)
+
+// A turnaround, whose upright part is at `x`. The strand arrives at `from` with this heading.
+pub data Turn { x: Int, from: Int, to: Int, radius: Int, heading: Heading }
+
+// Where a strand is, and which way it's going there.
+pub data Mark { at: Point, heading: Heading }
+
+// `marks` are the places along the way that get an arrow.
+pub data Outline { start: Mark, steps: List<Step>, end: Mark, marks: List<Mark> }
+
+pub data Column { left: Int, right: Int }
+
+// `outlines` matches the plan's tracks. Everything lies between 0 and `width`.
+pub data Geometry { width: Int, columns: List<Column>, outlines: List<Outline> }
+
+// One side of a column, with the zones for turnarounds and labels that lie beside it.
+type Fringe { x: Int = 0, turn_width: Int = box_clearance, label_width: Int = 0 }
+
+// The fringes are numbered from left to right, two to a column.
+fn exit_fringe(run: Run) -> Int {
+  if run.heading() is :right { 2 * run.to - 1 } else { 2 * run.to }
+}
+
+fn entry_fringe(run: Run) -> Int {
+  exit_fringe(Run { from: run.to, to: run.from, through: none })
+}
+
+// The x of a point that's this far out from a fringe's column, for a strand that leaves the column
+// with this heading.
+fn Fringe.out(self, heading: Heading, distance: Int) -> Int { @x + heading.sign * distance }
+
+fn Fringe.width(self) -> Int { @turn_width + @label_width }
+
+// `column_widths` is by column, and `label_widths` is the room to leave at both tips of each track.
+pub fn spread(made: Plan, column_widths: [Int], label_widths: [Int]) -> Geometry {
+  var fringes = List.filled(2 * made.column_count, Fringe {})
+  reaches = nest_turns(made, edit fringes)
+  for index, track in made.tracks {
+    for tip in [entry_fringe(track.runs[0]), exit_fringe(track.runs[track.runs.size - 1])] {
+      fringes[tip].label_width = max(fringes[tip].label_width, label_widths[index])
+    }
+  }
+
+  bends = bend_widths(made)
+  var x = 0, columns = List<Column>()
+  for column, width in column_widths {
+    left = x + bends[column] + fringes[2 * column].width()
+    columns.push(Column { left, right: left + width })
+    fringes[2 * column].x = left
+    fringes[2 * column + 1].x = left + width
+    x = left + width + fringes[2 * column + 1].width()
+  }
+
+  outlines = List.filled_by(made.tracks.size, index => {
+    outline(made.tracks[index].runs, made.heights.levels[index], reaches[index], fringes)
+  })
+
+  Geometry { width: x, columns, outlines }
+}
+
+// For each gap, a width that keeps its steepest bend gentle.
+fn bend_widths(made: Plan) -> List<Int> {
+  var widths = List.filled_by(made.column_count, gap => if gap == 0 { 0 } else { min_bend_width })
+  for index, track in made.tracks {
+    levels = made.heights.levels[index]
+    for at in 1..track.runs.size {
+      run = track.runs[at]
+      if run.heading() == track.runs[at - 1].heading() {
+        widths[run.from] =
+          max(widths[run.from], min_bend_width + (levels[at] - levels[at - 1]).abs())
+      }
+    }
+  }
+
+  widths
+}
+
+// The turnaround that leads into a track's run.
+type TurnRequest { track: Int, run: Int, top: Int, bottom: Int }
+
+// Returns how far from its column the turnaround into each run of each track reaches, or 0 where
+// there is none, and widens the fringes to fit. Turnarounds that overlap are nested, the shortest
+// inside.
+fn nest_turns(made: Plan, edit fringes: [Fringe]) -> List<List<Int>> {
+  var requests = List.filled(fringes.size, List<TurnRequest>())
+  for index, track in made.tracks {
+    for at in 1..track.runs.size {
+      if track.runs[at].heading() == track.runs[at - 1].heading() { continue }
+      (from, to) = (made.heights.levels[index][at - 1], made.heights.levels[index][at])
+      request = TurnRequest { track: index, run: at, top: min(from, to), bottom: max(from, to) }
+      requests[entry_fringe(track.runs[at])].push(request)
+    }
+  }
+
+  var reaches = made.tracks.map(track => List.filled(track.runs.size, 0))
+  for fringe, turns in requests {
+    for cluster in overlapping(turns) {
+      var used = box_clearance
+      for turn in cluster.sorted_by(turn => turn.bottom - turn.top) {
+        width = made.tracks[turn.track].width
+        reaches[turn.track][turn.run] = used + width / 2
+        used += width + lanes.lane_gap
+      }
+
+      fringes[fringe].turn_width = max(fringes[fringe].turn_width, used)
+    }
+  }
+
+  reaches
+}
+
+// Splits the turnarounds wherever there's a height that none of them spans.
+fn overlapping(turns: [TurnRequest]) -> List<List<TurnRequest>> {
+  var clusters = List<List<TurnRequest>>(), bottom = Int.min_value()
+  for turn in turns.sorted_by(turn => turn.top) {
+    if turn.top > bottom { clusters.push([]) }
+    clusters[clusters.size - 1].push(turn)
+    bottom = max(bottom, turn.bottom)
+  }
+
+  clusters
+}
+
+fn outline(runs: [Run], levels: [Int], reaches: [Int], fringes: [Fringe]) -> Outline {
+  var steps = List<Step>(), marks = List<Mark>()
+  for at, run in runs {
+    (heading, y) = (run.heading(), levels[at])
+    entry = fringes[entry_fringe(run)]
+    marks.push(Mark { at: Point { x: (entry.x + fringes[exit_fringe(run)].x) / 2, y }, heading })
+    if at == 0 { continue }
+
+    exit = fringes[exit_fringe(runs[at - 1])]
+    from = levels[at - 1]
+    if runs[at - 1].heading() != heading {
+      x = exit.out(heading.opposite, reaches[at])
+      radius = min(min(reaches[at], max_radius), (y - from).abs() / 2)
+      steps.push(:turn(Turn { x, from, to: y, radius, heading: heading.opposite }))
+    } else if from != y {
+      start = Point { x: exit.out(heading, exit.width()), y: from }
+      steps.push(:bend(start, Point { x: entry.out(heading.opposite, entry.width()), y }))
+    }
+  }
+
+  (first, last) = (runs[0], runs[runs.size - 1])
+  (entry, exit) = (fringes[entry_fringe(first)], fringes[exit_fringe(last)])
+  start = Point { x: entry.out(first.heading().opposite, entry.turn_width), y: levels[0] }
+  end = Point { x: exit.out(last.heading(), exit.turn_width), y: levels[runs.size - 1] }
+  Outline {
+    start: Mark { at: start, heading: first.heading() },
+    steps,
+    end: Mark { at: end, heading: last.heading() },
+    marks,
+  }
+}
+
+// The outline in SVG's notation for paths.
+pub fn Outline.path(self) -> Text {
+  var path = "M{@start.at.x} {@start.at.y}"
+  for step in @steps {
+    match step {
+      :bend(from, to) => {
+        pull = (to.x - from.x) * 9 / 20
+        path.add(" H{from.x} C{from.x + pull} {from.y} {to.x - pull} {to.y} {to.x} {to.y}")
+      }
+      :turn(turn) => path.add(" H{turn.corner_x()} {turn.arcs()}")
+    }
+  }
+
+  path + " H{@end.at.x}"
+}
+
+// Where the turnaround leaves one lane and joins the other.
+pub fn Turn.corner_x(self) -> Int { @x - @heading.sign * @radius }
+
+// The two corners and the upright between them, in SVG's notation for paths.
+pub fn Turn.arcs(self) -> Text {
+  down = (@to - @from).sign()
+  arc = "A{@radius} {@radius} 0 0 {if down == @heading.sign { 1 } else { 0 }}"
+  "{arc} {@x} {@from + down * @radius} V{@to - down * @radius} {arc} {@corner_x()} {@to}"
+}
