@@ -10,6 +10,7 @@ import ./lanes
 
 const box_clearance = 8  // Between a box and the nearest turnaround or tip.
 const min_bend_width = 20
+const lead_out = 2  // A strand is this far out of a box before it starts to turn.
 const max_radius = 36
 
 pub data Point { x: Int, y: Int }
@@ -152,7 +153,7 @@ fn outline(runs: [Run], levels: [Int], reaches: [Int], fringes: [Fringe]) -> Out
     from = levels[at - 1]
     if runs[at - 1].heading() != heading {
       x = exit.out(heading.opposite, reaches[at])
-      radius = min(min(reaches[at], max_radius), (y - from).abs() / 2)
+      radius = min(min(reaches[at] - lead_out, max_radius), (y - from).abs() / 2)
       steps.push(:turn(Turn { x, from, to: y, radius, heading: heading.opposite }))
     } else if from != y {
       start = Point { x: exit.out(heading, exit.width()), y: from }
@@ -170,6 +171,10 @@ fn outline(runs: [Run], levels: [Int], reaches: [Int], fringes: [Fringe]) -> Out
     end: Mark { at: end, heading: last.heading() },
     marks,
   }
+}
+
+pub fn Outline.turns(self) -> List<Turn> {
+  @steps.filter_map(step => if step is :turn(turn) { turn } else { none })
 }
 
 // The outline in SVG's notation for paths.

@@ -3,9 +3,11 @@ import cli
 import io
 import system
 import ./panel
+import ./picture
 
-// Checks a list of plant varieties. Each line of FILE, or of standard input, is one variety, as in
-// "Ler-0: A C- B- D", where a - marks a segment that's read backward.
+// Draws plant varieties as strands through shared DNA segments, in SVG. Each line of FILE, or of
+// standard input, is one variety, as in "Ler-0: A C- B- D", where a - marks a segment that's read
+// backward.
 data Options { file: cli.FileOrDash? }
 
 Options is cli.Cli { file as "FILE" }
@@ -20,6 +22,7 @@ fn main() -> u8 {
 
   input = io.reader_or_stdin(source).read_all() catch e { return report(2, "{e}") }
   described = panel.parse(input) catch e { return report(1, e.message()) }
-  Console.print("{described.varieties.size} varieties, {described.segment_names.size} segments")
+  svg = picture.draw(described).xml()
+  io.with_stdout(add => add(svg)) catch e { return report(3, "can't write the map: {e}") }
   0
 }

@@ -9,7 +9,7 @@ fn with_tool(scene: fn()) {
 
 test "reads a file or standard input" with scenarios {
   with_tool(() => {
-    expected = CommandResult { stdout: "2 varieties, 4 segments\n" }
+    expected = CommandResult { stdout: picture.draw(panel.parse(sample)).xml() }
     expect run_command("in") == expected
     expect run_command("", input: sample) == expected
     expect run_command("-", input: sample) == expected

@@ -20,7 +20,7 @@ expect_text() {
 
 printf 'Col-0: A B C\nLer-0: A B- C\n' > in
 expect_exit 0 "$PROGRAM" in
-expect_text out '2 varieties, 3 segments'
+expect_text out '<title>Ler-0: A B- C</title>'
 
 expect_exit 2 "$PROGRAM" missing
 expect_text err 'no such file or folder'

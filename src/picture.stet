@@ -1,0 +1,163 @@
+// Draws the map as SVG.
+import markup
+import ./geometry { Column, Geometry, Mark, Outline }
+import ./lanes { Extent }
+import ./panel { Panel }
+import ./plan { Plan }
+import ./strands { Strand }
+import ./style
+
+const margin = 24
+const font_size = 12
+const min_box_width = 48
+const label_offset = 14  // From a strand's tip to its label, past the dot or the arrowhead.
+const max_label_width = 170
+const casing = 2  // The white edge that shows which strand is on top at a crossing.
+
+pub fn draw(described: Panel) -> Html {
+  made = plan.make(described)
+  labels = made.strands.map(strand => label(strand))
+  label_widths = labels.map(text => style.text_width(text, font_size) + label_offset + 4)
+  spread = geometry.spread(made, column_widths(described, made), label_widths)
+
+  drawn = List.filled_by(made.strands.size, index => {
+    tooltip = "{names(made.strands[index])}: {described.spell(made.strands[index].passes)}"
+    width = made.tracks[index].width
+    draw_strand(spread.outlines[index], width, style.color(index), labels[index], tooltip)
+  })
+
+  boxes = List.filled_by(described.segment_names.size, segment => {
+    column = spread.columns[made.columns[segment]]
+    name = described.segment_names[segment]
+    draw_segment(name, made.is_flipped[segment], column, made.heights.boxes[segment])
+  })
+
+  extent = vertical_extent(made)
+  width = spread.width + 2 * margin
+  height = extent.bottom - extent.top + 2 * margin
+  """
+    <svg xmlns="http://www.w3.org/2000/svg" width="{width}" height="{height}" viewBox="0 0 {width} {height}" font-family="Helvetica, Arial, sans-serif" font-size="{font_size}" fill="#222b36">
+    <rect width="{width}" height="{height}" fill="#fff"/>
+    <g class="map" transform="translate({margin} {margin - extent.top})" font-weight="bold">
+    {drawn}{boxes}</g>
+    </svg>
+
+    """
+}
+
+fn names(strand: Strand) -> Text {
+  strand.varieties.map(variety => copy variety.name).join(", ")
+}
+
+fn label(strand: Strand) -> Text {
+  everyone = names(strand)
+  if strand.varieties.size == 1 or style.text_width(everyone, font_size) <= max_label_width {
+    return everyone
+  }
+
+  "{strand.varieties[0].name} and {strand.varieties.size - 1} more"
+}
+
+fn column_widths(described: Panel, made: Plan) -> List<Int> {
+  var widths = List.filled(made.column_count, min_box_width)
+  for segment, column in made.columns {
+    needed = style.text_width(described.segment_names[segment], font_size) + 30
+    widths[column] = max(widths[column], needed.round_up(2))
+  }
+
+  widths
+}
+
+fn vertical_extent(made: Plan) -> Extent {
+  var extents = copy made.heights.boxes
+  for index, track in made.tracks {
+    for level in made.heights.levels[index] {
+      extents.push(Extent { top: level - track.width / 2, bottom: level + track.width / 2 })
+    }
+  }
+
+  var whole = extents[0]
+  for extent in extents {
+    whole = Extent { top: min(whole.top, extent.top), bottom: max(whole.bottom, extent.bottom) }
+  }
+
+  whole
+}
+
+// The box is a tinted pane over the strands. Its arrow points the way that the segment reads
+// forward.
+fn draw_segment(name: Str, is_flipped: Bool, column: Column, box: Extent) -> Html {
+  (class, ink) = if is_flipped { ("segment flipped", "#b86e00") } else { ("segment", "#47566b") }
+  dashes = if is_flipped { "5 3" } else { "none" }
+  (text_x, arrow) = if is_flipped {
+    (column.left + 20, "M{column.left + 15} {box.top + 7} v9 l-8 -4.5 z")
+  } else {
+    (column.left + 8, "M{column.right - 15} {box.top + 7} v9 l8 -4.5 z")
+  }
+
+  """
+    <g class="{class}">
+    <rect x="{column.left}" y="{box.top}" width="{column.right - column.left}" height="{box.bottom - box.top}" rx="6" fill="{ink}" fill-opacity="0.1" stroke="{ink}" stroke-width="1.25" stroke-dasharray="{dashes}" pointer-events="none"/>
+    <path class="forward" d="{arrow}" fill="{ink}"/>
+    <text x="{text_x}" y="{box.top + 16}">{name}</text>
+    </g>
+
+    """
+}
+
+fn draw_strand(outline: Outline, width: Int, color: Str, label: Str, tooltip: Str) -> Html {
+  path = outline.path()
+  (start, end) = (outline.start, outline.end)
+  arrows = outline.marks.map(mark => chevron(mark)).join(" ")
+  """
+    <g class="strand" fill="{color}">
+    <title>{tooltip}</title>
+    <path d="{path}" fill="none" stroke="#fff" stroke-width="{width + 2 * casing}"/>
+    <path class="line" d="{path}" fill="none" stroke="{color}" stroke-width="{width}"/>
+    {draw_bridges(outline, width, color)}<path d="{arrows}" fill="none" stroke="#fff" stroke-width="1.5"/>
+    <rect class="start" x="{start.at.x - 6}" y="{start.at.y - width / 2 - 2}" width="12" height="{width + 4}" rx="6"/>
+    <path class="end" d="{arrowhead(end, width)}"/>
+    {draw_label(label, Mark { ..start, heading: start.heading.opposite })}{draw_label(label, end)}
+    </g>
+
+    """
+}
+
+// Draws the turnarounds again, so that a strand that crosses itself plainly passes over.
+fn draw_bridges(outline: Outline, width: Int, color: Str) -> Html {
+  turns = outline.turns()
+  if turns.is_empty() { return "" }
+
+  edges = turns.map(turn => "M{turn.corner_x()} {turn.from} {turn.arcs()}").join(" ")
+
+  // The color starts and ends a pixel beyond the casing, which hides the seams.
+  cores = turns.map(turn => {
+    back = turn.heading.sign
+    "M{turn.corner_x() - back} {turn.from} h{back} {turn.arcs()} h{-back}"
+  })
+
+  """
+    <path d="{edges}" fill="none" stroke="#fff" stroke-width="{width + 2 * casing}"/>
+    <path d="{cores.join(" ")}" fill="none" stroke="{color}" stroke-width="{width}"/>
+
+    """
+}
+
+fn chevron(mark: Mark) -> Text {
+  step = 4 * mark.heading.sign
+  "M{mark.at.x - step / 2} {mark.at.y - 3} l{step} 3 l{-step} 3"
+}
+
+fn arrowhead(tip: Mark, width: Int) -> Text {
+  half = width / 2 + 3
+  "M{tip.at.x - tip.heading.sign} {tip.at.y - half} v{2 * half} l{12 * tip.heading.sign} {-half} z"
+}
+
+// Writes the label beyond the tip, in the direction of its heading.
+fn draw_label(label: Str, tip: Mark) -> Html {
+  x = tip.at.x + tip.heading.sign * label_offset
+  anchor = if tip.heading is :right { "start" } else { "end" }
+  """
+    <text x="{x}" y="{tip.at.y + 4}" text-anchor="{anchor}">{label}</text>
+    """
+}

@@ -1,0 +1,40 @@
+// The strands' colors, and the room that text needs.
+import unicode
+
+// Each is dark enough to carry a white arrow, and to be read as a label on white.
+const palette: List<Text> = [
+  "#1f6fb8", "#e06c00", "#1e9468", "#c9303e", "#7b52b5", "#a38400",
+  "#d1549c", "#0f98ae", "#8a5636", "#5d8f1c", "#2c3a75", "#66707a",
+]
+
+// Past the palette, the hue steps by the golden angle, which keeps neighbors far apart.
+pub fn color(index: Size) -> Text {
+  if palette.get(index) is some(chosen) { return chosen }
+  "hsl({index * 1375 % 3600 / 10}, {50 + index % 4 * 10}%, {30 + index % 3 * 7}%)"
+}
+
+// The viewer picks the font, so this is an estimate for bold sans-serif text, on the generous side.
+pub fn text_width(text: Str, font_size: Int) -> Int {
+  (text.char_list().sum(c => percent_of_font_size(c)) * font_size).ceil_div(100)
+}
+
+fn percent_of_font_size(c: Char) -> Int {
+  match c {
+    'i' | 'j' | 'l' | 'I' | ' ' | '.' | ',' | ':' | '-' => 38
+    'f' | 'r' | 't' => 48
+    'm' | 'w' | 'M' | 'W' | '@' | '%' => 105
+    'a'..='z' | '0'..='9' => 66
+    ' '..='~' => 80
+    else => [0, 80, 120][unicode.char_width(c)]
+  }
+}
+
+test "a hundred strands have a hundred colors" {
+  expect Set.of(List.filled_by(100, index => color(index))).size == 100
+}
+
+test text_width {
+  "", 12      => 0
+  "Col-0", 10 => 29
+  "越光", 10  => 24
+}
