@@ -33,7 +33,15 @@ type Lane {
 // The lanes through one segment, or detours that go the same way around the same columns.
 type Block { span: Span, lanes: List<Lane> = [] }
 
-type DetourKind { size: Int, start: Int, is_loop: Bool, side: Side }
+// A detour is part of a loop if it leads to or from a repeat or a reversal. Otherwise it's a skip.
+type Detours { block: Block, is_loop: Bool }
+
+// The busiest box in a column.
+type Spine { middle: Int, traffic: Int }
+
+fn Spine.side_for(self, height: Int) -> Side {
+  if height < @middle { :above } else { :below }
+}
 
 // The tracks are given from top to bottom, and `columns` has each segment's column.
 pub fn stack(tracks: [Track], columns: [Int], column_count: Size) -> Heights {
@@ -41,22 +49,35 @@ pub fn stack(tracks: [Track], columns: [Int], column_count: Size) -> Heights {
   var boxes = List.filled(columns.size, Extent { top: 0, bottom: 0 })
 
   // The busiest segment in a column goes first, and the others keep to their side of its middle.
-  var middles = List<Int?>.filled(column_count, none)
+  var spine = Map<Int, Spine>()
   blocks = segment_blocks(tracks, columns)
   for segment in List.filled_by(blocks.size, at => at).sorted_by(at => -pile.traffic(blocks[at])) {
-    middle = pile.middle(blocks[segment])
-    busiest = middles[columns[segment]] else middle
-    middles[columns[segment]] = busiest
-    side: Side = if middle < busiest { :above } else { :below }
-    room = pile.add(blocks[segment], side, box_margin + box_header, box_footer + box_margin)
+    block = blocks[segment]
+    middle = pile.middle(block)
+    busiest = spine.get_or_insert(columns[segment], Spine { middle, traffic: pile.traffic(block) })
+    side = busiest.side_for(middle)
+    room = pile.add(block, side, box_margin + box_header, box_footer + box_margin)
     boxes[segment] = Extent { top: room.top + box_margin, bottom: room.bottom - box_margin }
   }
 
   // Short detours go first, so that they nest inside the long ones.
-  spine = middles.map(middle => middle else panic("no column is empty"))
-  detours = detour_blocks(tracks, blocks, pile.homes, spine).entry_list()
-  for detour in detours.sorted_by(entry => (entry.key.size, entry.key.is_loop)) {
-    _ = pile.add(detour.value, detour.key.side, 0, 0)
+  detours = detour_blocks(tracks, blocks)
+  for group in detours.sorted_by(it => (it.block.span.end - it.block.span.start, it.is_loop)) {
+    sides = pile.choose_sides(group, tracks, spine[group.block.span.start])
+    for side in Side.all {
+      var block = Block { span: group.block.span }
+      for at, lane in group.block.lanes {
+        if sides[at] == side { block.lanes.push(lane) }
+      }
+
+      if block.lanes.is_empty() { continue }
+
+      // Each round is inside the one before it, so a many-fold repeat is a spiral.
+      block.lanes.sort_by(
+        lane => (if side is :above { lane.round } else { -lane.round }, lane.rank())
+      )
+      _ = pile.add(block, side, 0, 0)
+    }
   }
 
   Heights { levels: take pile.levels, boxes }
@@ -103,49 +124,38 @@ fn segment_blocks(tracks: [Track], columns: [Int]) -> List<Block> {
   blocks
 }
 
-// A plain skip goes round the nearer side of the segment that it first misses. Any other detour is
-// part of a loop, and stays on its track's side. `spine` is the middle of each column's busiest
-// box.
-fn detour_blocks(
-  tracks: [Track],
-  boxes: [Block],
-  homes: [Int],
-  spine: [Int],
-) -> Map<DetourKind, Block> {
+fn detour_blocks(tracks: [Track], boxes: [Block]) -> List<Detours> {
   var is_home = tracks.map(track => List.filled(track.runs.size, false))
   for box in boxes {
     for lane in box.lanes { is_home[lane.track][lane.run] = lane.is_home }
   }
 
-  var blocks = Map<DetourKind, Block>()
+  var groups = Map<(Span, Bool), Detours>()
   for index, track in tracks {
     for at, run in track.runs {
       if run.through is not none { continue }
       span = run.columns()
       is_returning = run.heading() != track.heading()
       is_loop = is_returning or not is_home[index][at - 1] or not is_home[index][at + 1]
-      side: Side = if is_loop or homes[index] == spine[span.start] {
-        track.side
-      } else if homes[index] < spine[span.start] {
-        :above
-      } else {
-        :below
-      }
-
-      kind = DetourKind { size: span.end - span.start, start: span.start, is_loop, side }
-      lane = Lane { track: index, run: at, is_returning, is_home: not is_loop }
-      blocks.get_or_insert(kind, Block { span }).add(lane)
+      edit group = groups.get_or_insert((span, is_loop), Detours { block: Block { span }, is_loop })
+      group.block.add(Lane { track: index, run: at, is_returning, is_home: not is_loop })
     }
   }
 
-  // Each round is inside the one before it, so a many-fold repeat is a spiral.
-  for kind, edit block in blocks {
-    block.lanes.sort_by(
-      lane => (if kind.side is :above { lane.round } else { -lane.round }, lane.rank())
-    )
-  }
+  groups.values()
+}
 
-  blocks
+// A side for each lane. Loops keep to their tracks' sides. Strands that share a deletion go round
+// it together, but if most skip a segment then it's an insertion, and they part to let it through.
+fn Pile.choose_sides(self, group: Detours, tracks: [Track], missed: Spine) -> List<Side> {
+  lanes = group.block.lanes
+  if group.is_loop {
+    lanes.map(lane => tracks[lane.track].side)
+  } else if @traffic(group.block) > missed.traffic {
+    lanes.map(lane => missed.side_for(@homes[lane.track]))
+  } else {
+    List.filled(lanes.size, missed.side_for(@middle(group.block)))
+  }
 }
 
 // `taken` is the heights that are in use in each column.

@@ -23,6 +23,21 @@ test "a short detour nests inside a long one" {
   expect made.heights.levels[0][3] < made.heights.levels[1][4] < made.heights.boxes[4].top
 }
 
+test "strands that share a deletion go round it on the same side" {
+  made = planned("""
+    p: A B C D E F
+    x: A C D E F
+    y: A C D E
+    q: A B C D E
+    r: A B C D E- F
+    """)
+  skipping = List
+    .filled_by(made.strands.size, at => at)
+    .filter(at => not made.strands[at].passes.any(pass => pass.segment == 1))
+  (first, second) = (made.heights.levels[skipping[0]][1], made.heights.levels[skipping[1]][1])
+  expect second - first == 8 + lanes.lane_gap
+}
+
 test "each run has a lane of its own, inside its segment's box and clear of the others" (
   lists: Lists,
 ) {
