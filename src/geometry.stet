@@ -61,10 +61,14 @@ pub fn spread(made: Plan, column_widths: [Int], label_widths: [Int]) -> Geometry
     }
   }
 
-  bends = bend_widths(made)
+  bends = find_bends(made)
   var x = 0, columns = List<Column>()
   for column, width in column_widths {
-    left = x + bends[column] + fringes[2 * column].width()
+    if column > 0 {
+      x += bends.get(column).map(found => found.width()) else min_bend_width
+    }
+
+    left = x + fringes[2 * column].width()
     columns.push(Column { left, right: left + width })
     fringes[2 * column].x = left
     fringes[2 * column + 1].x = left + width
@@ -72,27 +76,49 @@ pub fn spread(made: Plan, column_widths: [Int], label_widths: [Int]) -> Geometry
   }
 
   outlines = List.filled_by(made.tracks.size, index => {
-    outline(made.tracks[index].runs, made.heights.levels[index], reaches[index], fringes)
+    outline(made.tracks[index].runs, made.heights.levels[index], reaches[index], fringes, bends)
   })
 
   Geometry { width: x, columns, outlines }
 }
 
-// For each gap, a width that keeps its steepest bend gentle.
-fn bend_widths(made: Plan) -> List<Int> {
-  var widths = List.filled_by(made.column_count, gap => if gap == 0 { 0 } else { min_bend_width })
+// The bends in one gap: the greatest change in height, and the range of their middles.
+type Bends { rise: Int, highest: Int, lowest: Int }
+
+// The width of each bend, which keeps the steepest one gentle.
+fn Bends.length(self) -> Int { min_bend_width + @rise }
+
+// Strands that bend side by side would pinch together on the slope. So, like runners on a track,
+// the ones on the outside of the curve start later. This is the delay for a middle that far
+// outside.
+fn Bends.stagger(self, distance: Int) -> Int { distance * @rise / (2 * @length()) }
+
+fn Bends.width(self) -> Int { @length() + @stagger(@lowest - @highest) }
+
+// The two ends of the bend between these heights, in a zone that starts at `x`.
+fn Bends.place(self, x: Int, left_y: Int, right_y: Int) -> (Point, Point) {
+  middle = (left_y + right_y) / 2
+  start = x + @stagger(if left_y < right_y { @lowest - middle } else { middle - @highest })
+  (Point { x: start, y: left_y }, Point { x: start + @length(), y: right_y })
+}
+
+// By gap. A gap in which every strand is level is left out.
+fn find_bends(made: Plan) -> Map<Int, Bends> {
+  var found = Map<Int, Bends>()
   for index, track in made.tracks {
     levels = made.heights.levels[index]
     for at in 1..track.runs.size {
-      run = track.runs[at]
-      if run.heading() == track.runs[at - 1].heading() {
-        widths[run.from] =
-          max(widths[run.from], min_bend_width + (levels[at] - levels[at - 1]).abs())
-      }
+      (run, rise) = (track.runs[at], (levels[at] - levels[at - 1]).abs())
+      if rise == 0 or run.heading() != track.runs[at - 1].heading() { continue }
+      middle = (levels[at] + levels[at - 1]) / 2
+      edit bends = found.get_or_insert(run.from, Bends { rise, highest: middle, lowest: middle })
+      bends.rise = max(bends.rise, rise)
+      bends.highest = min(bends.highest, middle)
+      bends.lowest = max(bends.lowest, middle)
     }
   }
 
-  widths
+  found
 }
 
 // The turnaround that leads into a track's run.
@@ -141,7 +167,13 @@ fn overlapping(turns: [TurnRequest]) -> List<List<TurnRequest>> {
   clusters
 }
 
-fn outline(runs: [Run], levels: [Int], reaches: [Int], fringes: [Fringe]) -> Outline {
+fn outline(
+  runs: [Run],
+  levels: [Int],
+  reaches: [Int],
+  fringes: [Fringe],
+  bends: Map<Int, Bends>,
+) -> Outline {
   var steps = List<Step>(), marks = List<Mark>()
   for at, run in runs {
     (heading, y) = (run.heading(), levels[at])
@@ -156,8 +188,15 @@ fn outline(runs: [Run], levels: [Int], reaches: [Int], fringes: [Fringe]) -> Out
       radius = min(min(reaches[at] - lead_out, max_radius), (y - from).abs() / 2)
       steps.push(:turn(Turn { x, from, to: y, radius, heading: heading.opposite }))
     } else if from != y {
-      start = Point { x: exit.out(heading, exit.width()), y: from }
-      steps.push(:bend(start, Point { x: entry.out(heading.opposite, entry.width()), y }))
+      before = fringes[2 * run.from - 1]
+      zone = before.out(:right, before.width())
+      if heading is :right {
+        (left, right) = bends[run.from].place(zone, from, y)
+        steps.push(:bend(left, right))
+      } else {
+        (left, right) = bends[run.from].place(zone, y, from)
+        steps.push(:bend(right, left))
+      }
     }
   }
 

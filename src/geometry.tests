@@ -26,3 +26,11 @@ test "strands that share an inversion turn around one inside the other" {
   expect found.columns[1].right < inner.x < outer.x < found.columns[2].left
   expect outer.from < inner.from < inner.to < outer.to
 }
+
+test "of two strands that bend side by side, the one on the outside starts later" {
+  bends = Bends { rise: 60, highest: 30, lowest: 46 }
+  expect bends.place(100, 16, 76) == (Point { x: 100, y: 16 }, Point { x: 180, y: 76 })
+  expect bends.place(100, 0, 60) == (Point { x: 106, y: 0 }, Point { x: 186, y: 60 })
+  expect bends.place(100, 76, 16).0.x == 106 and bends.place(100, 60, 0).0.x == 100
+  expect bends.width() == 86
+}
