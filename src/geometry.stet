@@ -178,7 +178,10 @@ fn outline(
   for at, run in runs {
     (heading, y) = (run.heading(), levels[at])
     entry = fringes[entry_fringe(run)]
-    marks.push(Mark { at: Point { x: (entry.x + fringes[exit_fringe(run)].x) / 2, y }, heading })
+    center = (entry.x + fringes[exit_fringe(run)].x) / 2
+    is_reversed = run.through is not none and heading is :left
+    marks.append(arrows(Mark { at: Point { x: center, y }, heading }, is_reversed))
+
     if at == 0 { continue }
 
     exit = fringes[exit_fringe(runs[at - 1])]
@@ -212,6 +215,12 @@ fn outline(
   }
 }
 
+// A reversed pass gets three arrows, so that it can be told from a repeat at a glance.
+pub fn arrows(center: Mark, is_reversed: Bool) -> List<Mark> {
+  if not is_reversed { return [center] }
+  [-7, 0, 7].map(shift => Mark { ..center, at: Point { x: center.at.x + shift, y: center.at.y } })
+}
+
 pub fn Outline.turns(self) -> List<Turn> {
   @steps.filter_map(step => if step is :turn(turn) { turn } else { none })
 }
@@ -219,24 +228,33 @@ pub fn Outline.turns(self) -> List<Turn> {
 // The outline in SVG's notation for paths.
 pub fn Outline.path(self) -> Text {
   var path = "M{@start.at.x} {@start.at.y}"
-  for step in @steps {
-    match step {
-      :bend(from, to) => {
-        pull = (to.x - from.x) * 9 / 20
-        path.add(" H{from.x} C{from.x + pull} {from.y} {to.x - pull} {to.y} {to.x} {to.y}")
-      }
-      :turn(turn) => path.add(" H{turn.corner_x()} {turn.arcs()}")
-    }
-  }
-
+  for step in @steps { path.add(" H{step.start().at.x} {step.path()}") }
   path + " H{@end.at.x}"
 }
 
+pub fn Step.start(self) -> Mark {
+  match self {
+    :bend(from, to) => Mark { at: from, heading: if from.x < to.x { :right } else { :left } }
+    :turn(turn) => Mark { at: Point { x: turn.corner_x(), y: turn.from }, heading: turn.heading }
+  }
+}
+
+// The part of a path that goes on from the step's start.
+pub fn Step.path(self) -> Text {
+  match self {
+    :bend(from, to) => {
+      pull = (to.x - from.x) * 9 / 20
+      "C{from.x + pull} {from.y} {to.x - pull} {to.y} {to.x} {to.y}"
+    }
+    :turn(turn) => turn.arcs()
+  }
+}
+
 // Where the turnaround leaves one lane and joins the other.
-pub fn Turn.corner_x(self) -> Int { @x - @heading.sign * @radius }
+fn Turn.corner_x(self) -> Int { @x - @heading.sign * @radius }
 
 // The two corners and the upright between them, in SVG's notation for paths.
-pub fn Turn.arcs(self) -> Text {
+fn Turn.arcs(self) -> Text {
   down = (@to - @from).sign()
   arc = "A{@radius} {@radius} 0 0 {if down == @heading.sign { 1 } else { 0 }}"
   "{arc} {@x} {@from + down * @radius} V{@to - down * @radius} {arc} {@corner_x()} {@to}"

@@ -34,3 +34,8 @@ test "of two strands that bend side by side, the one on the outside starts later
   expect bends.place(100, 76, 16).0.x == 106 and bends.place(100, 60, 0).0.x == 100
   expect bends.width() == 86
 }
+
+test "only a reversed pass gets three arrows" {
+  marks = spread_out("x: A B- C\ny: A B C").outlines[0].marks
+  expect marks.map(mark => mark.heading) == [:right, :right, :left, :left, :left, :right, :right]
+}

@@ -123,24 +123,24 @@ fn draw_strand(outline: Outline, width: Int, color: Str, label: Str, tooltip: St
     """
 }
 
-// Draws the turnarounds again, so that a strand that crosses itself plainly passes over.
-fn draw_bridges(outline: Outline, width: Int, color: Str) -> Html {
-  turns = outline.turns()
-  if turns.is_empty() { return "" }
+// A strand that turns around can cross itself. Drawing its curves again shows which part is on top.
+fn draw_bridges(outline: Outline, width: Int, color: Str) -> List<Html> {
+  var bridges = List<Html>()
+  if outline.turns().is_empty() { return bridges }
 
-  edges = turns.map(turn => "M{turn.corner_x()} {turn.from} {turn.arcs()}").join(" ")
+  for step in outline.steps {
+    Mark { at, heading } = step.start()
+    onward = if step is :turn(_) { heading.opposite } else { heading }
 
-  // The color starts and ends a pixel beyond the casing, which hides the seams.
-  cores = turns.map(turn => {
-    back = turn.heading.sign
-    "M{turn.corner_x() - back} {turn.from} h{back} {turn.arcs()} h{-back}"
-  })
+    // The color starts and ends a pixel beyond the casing, which hides the seams.
+    bridges.push("""
+      <path d="M{at.x} {at.y} {step.path()}" fill="none" stroke="#fff" stroke-width="{width + 2 * casing}"/>
+      <path d="M{at.x - heading.sign} {at.y} H{at.x} {step.path()} h{onward.sign}" fill="none" stroke="{color}" stroke-width="{width}"/>
 
-  """
-    <path d="{edges}" fill="none" stroke="#fff" stroke-width="{width + 2 * casing}"/>
-    <path d="{cores.join(" ")}" fill="none" stroke="{color}" stroke-width="{width}"/>
+      """)
+  }
 
-    """
+  bridges
 }
 
 fn chevron(mark: Mark) -> Text {
