@@ -179,8 +179,7 @@ fn outline(
     (heading, y) = (run.heading(), levels[at])
     entry = fringes[entry_fringe(run)]
     center = (entry.x + fringes[exit_fringe(run)].x) / 2
-    is_reversed = run.through is not none and heading is :left
-    marks.append(arrows(Mark { at: Point { x: center, y }, heading }, is_reversed))
+    marks.append(arrows(Mark { at: Point { x: center, y }, heading }, run.is_reversed_pass()))
 
     if at == 0 { continue }
 
@@ -216,7 +215,7 @@ fn outline(
 }
 
 // A reversed pass gets three arrows, so that it can be told from a repeat at a glance.
-pub fn arrows(center: Mark, is_reversed: Bool) -> List<Mark> {
+fn arrows(center: Mark, is_reversed: Bool) -> List<Mark> {
   if not is_reversed { return [center] }
   [-7, 0, 7].map(shift => Mark { ..center, at: Point { x: center.at.x + shift, y: center.at.y } })
 }

@@ -9,10 +9,19 @@ fn with_tool(scene: fn()) {
 
 test "reads a file or standard input" with scenarios {
   with_tool(() => {
-    expected = CommandResult { stdout: picture.draw(panel.parse(sample)).xml() }
+    expected = CommandResult {
+      stdout: picture.draw(panel.parse(sample), "Plant genome strand map").xml(),
+    }
+
     expect run_command("in") == expected
     expect run_command("", input: sample) == expected
     expect run_command("-", input: sample) == expected
+  })
+}
+
+test "the title can be chosen" with scenarios {
+  with_tool(() => {
+    expect run_command("in --title R&D").stdout.contains(">R&amp;D</text>")
   })
 }
 

@@ -2,20 +2,72 @@
 import markup
 import ./geometry { Column, Geometry, Mark, Outline }
 import ./lanes { Extent }
+import ./legend { Roster, Section, Symbol }
 import ./panel { Panel }
 import ./plan { Plan }
 import ./strands { Strand }
-import ./style
+import ./style { font_size }
 
 const margin = 24
-const font_size = 12
 const min_box_width = 48
 const label_offset = 14  // From a strand's tip to its label, past the dot or the arrowhead.
 const max_label_width = 170
 const casing = 2  // The white edge that shows which strand is on top at a crossing.
 
-pub fn draw(described: Panel) -> Html {
+pub fn draw(described: Panel, title: Str) -> Html {
   made = plan.make(described)
+  sections = [
+    legend.heading(title, summary(described, made)),
+    draw_map(described, made),
+    legend.key(rosters(made), Symbol.all.filter(symbol => is_used(symbol, made))),
+  ]
+
+  var placed = List<Html>(), width = 0, height = margin
+  for section in sections {
+    placed.push("""
+      <g transform="translate({margin} {height})">
+      {section.markup}</g>
+
+      """)
+    width = max(width, section.width + 2 * margin)
+    height += section.height + margin
+  }
+
+  """
+    <svg xmlns="http://www.w3.org/2000/svg" width="{width}" height="{height}" viewBox="0 0 {width} {height}" font-family="Helvetica, Arial, sans-serif" font-size="{font_size}" fill="#222b36">
+    <rect width="{width}" height="{height}" fill="#fff"/>
+    {placed}</svg>
+
+    """
+}
+
+fn summary(described: Panel, made: Plan) -> Text {
+  varieties = described.varieties.size.with_noun("variety", "varieties")
+  segments = described.segment_names.size.with_noun("segment", "segments")
+  "{varieties} on {made.strands.size.with_noun("strand", "strands")}, through {segments}"
+}
+
+fn rosters(made: Plan) -> List<Roster> {
+  var found = List<Roster>()
+  for index, strand in made.strands {
+    if label(strand) != names(strand) {
+      found.push(Roster { color: style.color(index), names: names(strand) })
+    }
+  }
+
+  found
+}
+
+fn is_used(symbol: Symbol, made: Plan) -> Bool {
+  match symbol {
+    :strand | :segment => true
+    :shared => made.strands.any(strand => strand.varieties.size > 1)
+    :flipped => made.is_flipped.has(true)
+    :reversed => made.tracks.any(track => track.runs.any(run => run.is_reversed_pass()))
+  }
+}
+
+fn draw_map(described: Panel, made: Plan) -> Section {
   labels = made.strands.map(strand => label(strand))
   label_widths = labels.map(text => style.text_width(text, font_size) + label_offset + 4)
   spread = geometry.spread(made, column_widths(described, made), label_widths)
@@ -33,16 +85,15 @@ pub fn draw(described: Panel) -> Html {
   })
 
   extent = vertical_extent(made)
-  width = spread.width + 2 * margin
-  height = extent.bottom - extent.top + 2 * margin
-  """
-    <svg xmlns="http://www.w3.org/2000/svg" width="{width}" height="{height}" viewBox="0 0 {width} {height}" font-family="Helvetica, Arial, sans-serif" font-size="{font_size}" fill="#222b36">
-    <rect width="{width}" height="{height}" fill="#fff"/>
-    <g class="map" transform="translate({margin} {margin - extent.top})" font-weight="bold">
-    {drawn}{boxes}</g>
-    </svg>
+  Section {
+    width: spread.width,
+    height: extent.bottom - extent.top,
+    markup: """
+      <g class="map" transform="translate(0 {-extent.top})" font-weight="bold">
+      {drawn}{boxes}</g>
 
-    """
+      """,
+  }
 }
 
 fn names(strand: Strand) -> Text {
@@ -87,7 +138,12 @@ fn vertical_extent(made: Plan) -> Extent {
 // The box is a tinted pane over the strands. Its arrow points the way that the segment reads
 // forward.
 fn draw_segment(name: Str, is_flipped: Bool, column: Column, box: Extent) -> Html {
-  (class, ink) = if is_flipped { ("segment flipped", "#b86e00") } else { ("segment", "#47566b") }
+  (class, ink) = if is_flipped {
+    ("segment flipped", style.flipped_ink)
+  } else {
+    ("segment", style.segment_ink)
+  }
+
   dashes = if is_flipped { "5 3" } else { "none" }
   (text_x, arrow) = if is_flipped {
     (column.left + 20, "M{column.left + 15} {box.top + 7} v9 l-8 -4.5 z")

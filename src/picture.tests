@@ -8,7 +8,7 @@ data Pane { name: Text, area: Area, points_left: Bool }
 data Piece { command: u8, from_x: Int, from_y: Int, to_x: Int, to_y: Int }
 data Line { names: Text, width: Int, pieces: List<Piece> }
 
-fn svg_of(text: Str) -> Text { draw(panel.parse(text)).xml() }
+fn svg_of(text: Str) -> Text { draw(panel.parse(text), "Title").xml() }
 
 fn after(text: Str, marker: Str) -> Str { text.cut_text(marker).1 else panic("no {marker}") }
 fn between(text: Str, start: Str, end: Str) -> Str { after(text, start).cut_text(end).0 }
@@ -134,9 +134,15 @@ test "no strand runs along another, or along itself" (lists: Lists) {
   }
 }
 
+fn translation(tag: Str) -> List<Int> {
+  between(tag, "translate(", ")").words().map(word => number(word))
+}
+
 test "everything is on the page" (lists: Lists) {
   svg = svg_of(samples.file(lists))
-  shift = between(svg, "translate(", ")").words().map(word => number(word))
+  (before_map, map) = (svg.cut_text("<g class=\"map\"").0, after(svg, "<g class=\"map\""))
+  section = translation(before_map.split_text("<g ").last() else panic("the map is in a section"))
+  shift = [section[0] + translation(map)[0], section[1] + translation(map)[1]]
   painted = lines(svg).flat_map(line => line.pieces.map(piece => piece.area(line.width)))
   for area in painted + panes(svg).map(box => box.area) {
     expect 0 < area.left + shift[0] and area.right + shift[0] < attribute(svg, "width")
@@ -150,7 +156,19 @@ test "names can't add markup" {
   expect svg.contains("&lt;/text&gt;&lt;script&gt;")
 }
 
-test "a long list of names is cut short at the strand's tips" {
+test "a long list of names is cut short at the strand's tips, and given in full in the key" {
   svg = svg_of("Golden Promise: A\nMaris Otter: A\nMorex: A\nIgri: B\nBarke: B")
   expect svg.contains(">Golden Promise and 2 more<") and svg.contains(">Igri, Barke<")
+  expect svg.contains(">Golden Promise, Maris Otter, Morex</text>")
+}
+
+test "the heading counts what's drawn, and the key explains only that" {
+  plain = svg_of("x: A")
+  expect plain.contains(">1 variety on 1 strand, through 1 segment<")
+  expect Symbol.all.filter(symbol => plain.contains(symbol.meaning.first_bytes(15)))
+    == [:strand, :segment]
+
+  busy = svg_of("x: A B-\ny: A B-\nz: A B")
+  expect busy.contains(">3 varieties on 2 strands, through 2 segments<")
+  expect Symbol.all.all(symbol => busy.contains(symbol.meaning.first_bytes(15)))
 }

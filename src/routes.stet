@@ -12,6 +12,8 @@ pub fn Run.heading(self) -> Heading {
   if @from < @to { :right } else { :left }
 }
 
+pub fn Run.is_reversed_pass(self) -> Bool { @through is not none and @heading() is :left }
+
 pub fn Run.columns(self) -> Span { Span { start: min(@from, @to), end: max(@from, @to) } }
 
 // The columns from `start` up to `end`, which is left out.

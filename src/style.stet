@@ -1,5 +1,9 @@
-// The strands' colors, and the room that text needs.
+// The map's colors, and the room that text needs.
 import unicode
+
+pub const font_size = 12
+pub const segment_ink = "#47566b"
+pub const flipped_ink = "#b86e00"
 
 // Each is dark enough to carry a white arrow, and to be read as a label on white.
 const palette: List<Text> = [
@@ -14,8 +18,8 @@ pub fn color(index: Size) -> Text {
 }
 
 // The viewer picks the font, so this is an estimate for bold sans-serif text, on the generous side.
-pub fn text_width(text: Str, font_size: Int) -> Int {
-  (text.char_list().sum(c => percent_of_font_size(c)) * font_size).ceil_div(100)
+pub fn text_width(text: Str, size: Int) -> Int {
+  (text.char_list().sum(c => percent_of_font_size(c)) * size).ceil_div(100)
 }
 
 fn percent_of_font_size(c: Char) -> Int {
