@@ -8,7 +8,8 @@ import ./routes { Run }
 import ./strands { Heading }
 import ./lanes
 
-const box_clearance = 8  // Between a box and the nearest turnaround or tip.
+const box_clearance = 8   // Between a box and the nearest turnaround or tip.
+const turn_clearance = 6  // Keeps a strand's dot or arrowhead off the outermost turnaround.
 const min_bend_width = 20
 const lead_out = 2  // A strand is this far out of a box before it starts to turn.
 const max_radius = 36
@@ -82,11 +83,12 @@ pub fn spread(made: Plan, column_widths: [Int], label_widths: [Int]) -> Geometry
   Geometry { width: x, columns, outlines }
 }
 
-// The bends in one gap: the greatest change in height, and the range of their middles.
-type Bends { rise: Int, highest: Int, lowest: Int }
+// The bends in one gap: the greatest change in height, the widest strand, and the range of their
+// middles.
+type Bends { rise: Int, widest: Int, highest: Int, lowest: Int }
 
-// The width of each bend, which keeps the steepest one gentle.
-fn Bends.length(self) -> Int { min_bend_width + @rise }
+// The width of each bend, which keeps the steepest one gentle, and a thick one from creasing.
+fn Bends.length(self) -> Int { min_bend_width + @rise + @widest / 2 }
 
 // Strands that bend side by side would pinch together on the slope. So, like runners on a track,
 // the ones on the outside of the curve start later. This is the delay for a middle that far
@@ -111,8 +113,10 @@ fn find_bends(made: Plan) -> Map<Int, Bends> {
       (run, rise) = (track.runs[at], (levels[at] - levels[at - 1]).abs())
       if rise == 0 or run.heading() != track.runs[at - 1].heading() { continue }
       middle = (levels[at] + levels[at - 1]) / 2
-      edit bends = found.get_or_insert(run.from, Bends { rise, highest: middle, lowest: middle })
+      first = Bends { rise, widest: track.width, highest: middle, lowest: middle }
+      edit bends = found.get_or_insert(run.from, first)
       bends.rise = max(bends.rise, rise)
+      bends.widest = max(bends.widest, track.width)
       bends.highest = min(bends.highest, middle)
       bends.lowest = max(bends.lowest, middle)
     }
@@ -148,7 +152,7 @@ fn nest_turns(made: Plan, edit fringes: [Fringe]) -> List<List<Int>> {
         used += width + lanes.lane_gap
       }
 
-      fringes[fringe].turn_width = max(fringes[fringe].turn_width, used)
+      fringes[fringe].turn_width = max(fringes[fringe].turn_width, used + turn_clearance)
     }
   }
 

@@ -14,10 +14,10 @@ test "a plain strand is a straight line, with room for its labels" {
 }
 
 test "a repeat loops back over its segment" {
-  // The box spans x = 52 to 92, with lanes at y = 7 and -7, and the detour clears it at y = -49.
+  // The box spans x = 58 to 98, with lanes at y = 7 and -7, and the detour clears it at y = -49.
   expect spread_out("x: A A").outlines[0].path()
-    == "M30 7 H94 A10 10 0 0 0 104 -3 V-39 A10 10 0 0 0 94 -49 "
-      + "H50 A10 10 0 0 0 40 -39 V-17 A10 10 0 0 0 50 -7 H114"
+    == "M30 7 H100 A10 10 0 0 0 110 -3 V-39 A10 10 0 0 0 100 -49 "
+      + "H56 A10 10 0 0 0 46 -39 V-17 A10 10 0 0 0 56 -7 H126"
 }
 
 test "strands that share an inversion turn around one inside the other" {
@@ -28,11 +28,11 @@ test "strands that share an inversion turn around one inside the other" {
 }
 
 test "of two strands that bend side by side, the one on the outside starts later" {
-  bends = Bends { rise: 60, highest: 30, lowest: 46 }
-  expect bends.place(100, 16, 76) == (Point { x: 100, y: 16 }, Point { x: 180, y: 76 })
-  expect bends.place(100, 0, 60) == (Point { x: 106, y: 0 }, Point { x: 186, y: 60 })
-  expect bends.place(100, 76, 16).0.x == 106 and bends.place(100, 60, 0).0.x == 100
-  expect bends.width() == 86
+  bends = Bends { rise: 60, widest: 8, highest: 30, lowest: 46 }
+  expect bends.place(100, 16, 76) == (Point { x: 100, y: 16 }, Point { x: 184, y: 76 })
+  expect bends.place(100, 0, 60) == (Point { x: 105, y: 0 }, Point { x: 189, y: 60 })
+  expect bends.place(100, 76, 16).0.x == 105 and bends.place(100, 60, 0).0.x == 100
+  expect bends.width() == 89
 }
 
 test "only a reversed pass gets three arrows" {

@@ -213,13 +213,24 @@ fn Pile.add(edit self, block: Block, side: Side, room_above: Int, room_below: In
   room
 }
 
-// The top that bends the block's strands least: the median of those that would put each at home.
+// The top that bends the block's strands least. It's the median of those that would put each at
+// home, with thick strands counting for more.
 fn Pile.straightest_top(self, block: Block, offsets: [Int]) -> Int {
   has_home = block.lanes.any(lane => lane.is_home)
-  var tops = List<Int>()
+  var wishes = List<Wish>()
   for at, lane in block.lanes {
-    if lane.is_home or not has_home { tops.push(@homes[lane.track] - offsets[at]) }
+    if lane.is_home or not has_home {
+      wishes.push(Wish { top: @homes[lane.track] - offsets[at], weight: @widths[lane.track] })
+    }
   }
 
-  tops.sorted()[tops.size / 2]
+  var remaining = wishes.sum(wish => wish.weight) / 2
+  for wish in wishes.sorted_by(wish => wish.top) {
+    remaining -= wish.weight
+    if remaining < 0 { return wish.top }
+  }
+
+  panic("a block has a lane")
 }
+
+type Wish { top: Int, weight: Int }

@@ -14,6 +14,12 @@ test "strands run straight where nothing is in the way" {
   expect levels.all(track => track.all(level => level == track[0]))
 }
 
+test "a thin strand gives way to a thick one" {
+  made = planned("x: A B C D E\ny: A B C D E\nskip: A B X E E\nturn: A C- B- D E")
+  expect made.strands[0].varieties.size == 2
+  expect made.heights.levels[0][3] == made.heights.levels[0][0]
+}
+
 test "a short detour nests inside a long one" {
   plain = "x: A B C D E F G\ny: A B C D E F G\nz: A B C D E F G"
   made = planned("{plain}\nlong: A C G\nshort: A C D F G")
