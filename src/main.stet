@@ -1,4 +1,4 @@
-// strandmap [FILE] [--title TEXT]
+// strandmap [FILE] [--out FILE] [--title TEXT]
 import cli
 import io
 import system
@@ -10,10 +10,32 @@ import ./picture
 // backward.
 data Options {
   file: cli.FileOrDash?,
+  out: cli.FileOrDash?,                     // save the map here, and don't print it
   title: Text = "Plant genome strand map",  // the heading above the map
 }
 
-Options is cli.Cli { file as "FILE", title as "-t --title TEXT" }
+Options is cli.Cli {
+  file as "FILE", out as "-o --out FILE", title as "-t --title TEXT"
+}
+
+// `origin` is the file that the bytes came from, if there is one.
+type Input { bytes: List<u8>, origin: io.Stat? }
+
+fn read_input(source: Path?) -> Input {
+  if source is some(path) {
+    return Input { bytes: io.reader(path).read_all(), origin: io.stat(path) }
+  }
+
+  if io.open_stdin() is some(file) { return Input { bytes: file.read_all(), origin: file.stat() } }
+  Input { bytes: io.read_stdin(), origin: none }
+}
+
+fn would_overwrite(input: Input, out: Path?) -> Bool {
+  (some(origin), some(path)) = (input.origin, out) else return false
+  origin.kind is :file and io.stat(path) is some(target) and target.is_same_file(origin)
+}
+
+fn path_of(file: cli.FileOrDash?) -> Path? { (try file).path() }
 
 fn report(exit_code: u8, message: Str) -> u8 {
   io.report(exit_code, "strandmap: {system.unquoted_line(message)}")
@@ -21,11 +43,16 @@ fn report(exit_code: u8, message: Str) -> u8 {
 
 fn main() -> u8 {
   options = cli.read<Options>("strandmap") catch e { return cli.report(e) }
-  source = if options.file is some(file) { file.path() } else { none }
+  input = read_input(path_of(options.file)) catch e { return report(2, "{e}") }
 
-  input = io.reader_or_stdin(source).read_all() catch e { return report(2, "{e}") }
-  described = panel.parse(input) catch e { return report(1, e.message()) }
+  out = path_of(options.out)
+  is_input = would_overwrite(input, out) catch e { return report(3, "can't write the map: {e}") }
+  if is_input {
+    return report(2, "--out names the input, which the map would overwrite")
+  }
+
+  described = panel.parse(input.bytes) catch e { return report(1, e.message()) }
   svg = picture.draw(described, options.title).xml()
-  io.with_stdout(add => add(svg)) catch e { return report(3, "can't write the map: {e}") }
+  io.save_or_print(out, add => add(svg)) catch e { return report(3, "can't write the map: {e}") }
   0
 }

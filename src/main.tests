@@ -1,5 +1,5 @@
 // These tests run the real main on a simulated machine.
-import server/scenarios { CommandResult, run_command }
+import server/scenarios { CommandResult, check_all_or_nothing, read_file, run_command, write_file }
 
 const sample = "# Two varieties\nCol-0: A B+ C D\nLer-0: A, C-, B-, D, D\n"
 
@@ -25,12 +25,39 @@ test "the title can be chosen" with scenarios {
   })
 }
 
+test "--out saves what would have been printed" with scenarios {
+  with_tool(() => {
+    expect run_command("in --out map.svg") == CommandResult {}
+    expect read_file("map.svg") == run_command("in -o -").stdout
+  })
+}
+
+test "a refused run leaves the input and an earlier map alone" with scenarios {
+  with_tool(() => {
+    message = "strandmap: --out names the input, which the map would overwrite\n"
+    expect run_command("in -o ./in") == CommandResult { exit_code: 2, stderr: message }
+    expect read_file("in") == sample
+
+    write_file("map.svg", "earlier")
+    expect run_command("-o map.svg", input: "x").exit_code == 1
+    expect read_file("map.svg") == "earlier"
+  })
+}
+
+test "whatever fails, the map is saved whole or not at all" with scenarios {
+  with_tool(() => {
+    write_file("map.svg", "earlier")
+    check_all_or_nothing("in -o map.svg")
+  })
+}
+
 test "each failure has its message and exit code" with scenarios {
   with_tool(() => {
     expect run_command("", input: "x: A\ny:")
       == CommandResult { exit_code: 1, stderr: "strandmap: line 2: 'y' has no segments\n" }
     expect run_command("x")
       == CommandResult { exit_code: 2, stderr: "strandmap: \"x\": no such file or folder\n" }
+    expect run_command("in -o missing/map.svg").exit_code == 3
     expect run_command("--wrong").exit_code == 2
   })
 }

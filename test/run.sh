@@ -1,6 +1,6 @@
 #!/bin/sh
-# Tests the output and exit codes of the built program, $PROGRAM. It runs in an empty folder.
 set -eu
+# Tests the output and exit codes of the built program, $PROGRAM. It runs in an empty folder.
 
 # Runs a command, saves what it prints in the files out and err, and checks its exit code.
 expect_exit() {
@@ -21,6 +21,18 @@ expect_text() {
 printf 'Col-0: A B C\nLer-0: A B- C\n' > in
 expect_exit 0 "$PROGRAM" in
 expect_text out '<title>Ler-0: A B- C</title>'
+
+cp out printed
+expect_exit 0 "$PROGRAM" --out map.svg < in
+cmp printed map.svg
+cat in | "$PROGRAM" | cmp printed -
+
+# The input is safe under any of its names.
+cp in original
+ln -s in link
+expect_exit 2 "$PROGRAM" in --out link
+expect_exit 2 "$PROGRAM" --out in < in
+cmp original in
 
 expect_exit 2 "$PROGRAM" missing
 expect_text err 'no such file or folder'
