@@ -14,7 +14,15 @@ const palette: List<Text> = [
 // Past the palette, the hue steps by the golden angle, which keeps neighbors far apart.
 pub fn color(index: Size) -> Text {
   if palette.get(index) is some(chosen) { return chosen }
-  "hsl({index * 1375 % 3600 / 10}, {50 + index % 4 * 10}%, {30 + index % 3 * 7}%)"
+  hue = index * 1375 % 3600 / 10
+  (low, high) = (25 + index % 4 * 15, 130 + index % 3 * 25)
+  channels = [0, 120, 240].map(primary => {
+    distance = ((hue - primary + 540) % 360 - 180).abs()
+    low + (high - low) * (120 - distance).clamp(0, 60) / 60
+  })
+
+  // Not every drawing program reads hsl().
+  "#{channels.map(channel => channel.hex(2)).join("")}"
 }
 
 // The viewer picks the font, so this is an estimate for bold sans-serif text, on the generous side.
@@ -35,6 +43,11 @@ fn percent_of_font_size(c: Char) -> Int {
 
 test "a hundred strands have a hundred colors" {
   expect Set.of(List.filled_by(100, index => color(index))).size == 100
+}
+
+test color {
+  0  => "#1f6fb8"
+  12 => "#194d82"  // The hue is 210, which is halfway from cyan to blue.
 }
 
 test text_width {
