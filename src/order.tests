@@ -66,6 +66,17 @@ test "a list that more than half of the varieties have is followed" (lists: List
   expect follows(found, samples.spell(majority))
 }
 
+test "that holds whichever way the segments are read" (lists: Lists, common: Words) {
+  majority = without_repeats(common)
+  others = lists.map(words => without_repeats(words))
+  found = ordered(samples.file(others + List.filled(others.size + 1, majority)))
+  expect follows(found, samples.spell(majority).replace("-", ""))
+}
+
+fn without_repeats(words: [Word]) -> Words {
+  words.group_by(word => word.letter).values().map(group => group[0])
+}
+
 test "a link is adopted exactly when it makes no cycle" (pairs: List<(Letter, Letter)>) {
   var ranking = Ranking.new([0, 1, 2, 3, 4, 5]), adopted = List<Link>()
   for (first, second) in pairs.filter(pair => pair.0 != pair.1) {
