@@ -15,8 +15,23 @@
 2. Varieties share a strand exactly when their whole lists match, and no variety is left out.
 3. A segment is flipped exactly when more than half of the passes through it run backward. Each
    variety counts, and so does each repeat.
-4. Segments read left to right in the order that most varieties follow. If all of them can follow one
-   order, or more than half have the same list, that's the order.
+4. Segments read left to right in the order that most varieties follow. Repeats aside, if all of them
+   can follow one order, or more than half have the same list, that's the order.
 5. Segments that are stacked are true alternatives: no variety has two of them.
 6. A strand never touches a segment that it skips, and never hides another strand by running along it.
 7. A file with a mistake is refused with its line number, and no run overwrites my input.
+
+## Other rules
+- Names are compared exactly, so `a` and `A` are different segments.
+- A variety's name ends at the first colon. It may have spaces, and a run of them counts as one.
+- These are mistakes: a file with no varieties, a variety with no segments, a variety's name that's used
+  twice, a control character, and text that isn't UTF-8.
+- So are the slips that would otherwise be drawn as a new segment: `-B`, `B--`, `B` followed by a
+  typographic dash, and a word that ends in a colon.
+- In the vote on the order, a repeated segment counts where the variety first has it, and a reversed
+  stretch counts as if it were put back.
+- Alternatives of different lengths line up at their right ends.
+- Boxes aren't to scale, since the input has no lengths. The map is one row, however long.
+- A shared strand's width grows with the square root of its varieties. If their names don't fit at its
+  tips, the key lists them.
+- The same input always gives the same map. A refused run leaves an earlier `--out` file as it was.

@@ -1,3 +1,59 @@
 # Plant Genome Strand Map
 
-A command that draws plant varieties as strands threading through shared segments of DNA.
+A command that draws plant varieties as colored strands threading through shared segments of DNA. The
+SVG shows where each one skips, repeats or reverses a stretch, and which varieties do so together.
+
+![Twelve wheat varieties, with a shared inversion, deletion and repeat](examples/wheat.svg)
+
+## Running it
+
+    stet build    # writes tmp/main
+    tmp/main examples/wheat.txt --title "Twelve wheat varieties" --out tmp/wheat.svg
+    printf 'Col-0: A B C D\nLer-0: A C- B- D\n' | tmp/main > tmp/small.svg
+
+Each line of the input is a variety's name, a colon, and its segments in order, separated by spaces
+or commas. `B-` is read backward, and `B` or `B+` forward. A word that starts with `#` begins a comment.
+
+It exits with 1 for a mistake in the input, 2 for a wrong option or an unreadable file, and 3 if the
+map can't be written.
+
+## Reading the map
+
+- A box is a segment, and boxes above one another are alternatives.
+- A strand runs from its dot to its arrowhead. It goes round the segments that it lacks, loops back
+  to repeat one, and turns around to reverse one. In a browser, point at a strand to see its list.
+- A strand that travels with a box's arrow reads that segment forward. A dashed amber box is flipped,
+  so its arrow points left.
+- A thick strand is several varieties with the same list. Strands that share a rearrangement are laid
+  side by side where they can be.
+
+## What's proved and what's tested
+
+These are proved of the steps that plan the map, for every input on which they finish:
+
+- Varieties share a strand exactly when their whole lists match, and none is left out.
+- A segment is flipped exactly when more than half of the passes through it run backward.
+- A strand's route through the columns is unbroken, and gives back its exact segments, directions and
+  repeats.
+- No variety has two segments in one column.
+
+Reading the file, joining those steps together and turning the plan into pixels are only tested. The
+tests follow each strand through the SVG's own shapes, on generated panels and on one of a million
+passes. On the generated ones they also check that no strand grazes a box, and that no straight part
+of a strand runs along another. Saving whole or not at all, and never over the input, is tested too.
+
+The left-to-right order is only tested. It comes from a vote, so where the varieties disagree a lot it
+may not be the best that's possible. The strands read back exactly in any order.
+
+## The code
+
+| In src/ | Job |
+|-|-|
+| panel | Reads the file |
+| strands | Gathers matching varieties, and flips segments |
+| order, columns | Order the segments, and stack alternatives |
+| routes | Threads each strand through the columns |
+| kinship, lanes | Decide what goes above what |
+| plan | Runs the steps above |
+| geometry | Places the columns, bends and turnarounds |
+| picture, legend, style | Write the SVG |

@@ -172,3 +172,11 @@ test "the heading counts what's drawn, and the key explains only that" {
   expect busy.contains(">3 varieties on 2 strands, through 2 segments<")
   expect Symbol.all.all(symbol => busy.contains(symbol.meaning.first_bytes(15)))
 }
+
+const wheat: [u8] = embed "../examples/wheat.txt"
+const wheat_map: [u8] = embed "../examples/wheat.svg"
+
+// After a change to the look, draw it again with the README's command, and look at it.
+test "the README's picture is what the program draws" {
+  expect draw(panel.parse(wheat), "Twelve wheat varieties").xml().bytes == wheat_map
+}
