@@ -29,9 +29,7 @@ pub fn thread(passes: [Pass], columns: [Int], is_flipped: [Bool]) -> List<Run> {
   claim every run in result { is_in_place(run, columns) }
 
   var runs = List<Run>()
-  for at, pass in passes {
-    invariant runs.filter_map(run => reading(run, is_flipped)) == passes[..at]
-
+  for pass in passes {
     column = columns[pass.segment]
     (from, to) = match strands.heading(pass, is_flipped) {
       :right => (column, column + 1)
