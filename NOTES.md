@@ -6,7 +6,7 @@
   is flipped, and that strand turns around to read it.
 - **What if no order suits most varieties?** Three varieties can outvote each other in a circle. Here
   the pairs of segments that the most varieties agree on are settled first, and a tie goes to the
-  variety that's earlier in the file.
+  variety with the fewest reversed passes, and then to the one that's earlier in the file.
 - **Does a list match the same list read from its other end?** Here it doesn't: `A B` and `B- A-` get
   a strand each, running opposite ways.
 
@@ -15,8 +15,8 @@
 2. Varieties share a strand exactly when their whole lists match, and no variety is left out.
 3. A segment is flipped exactly when more than half of the passes through it run backward. Each
    variety counts, and so does each repeat.
-4. Segments read left to right in the order that most varieties follow. Repeats aside, if all of them
-   can follow one order, or more than half have the same list, that's the order.
+4. Segments read left to right in the order that most varieties follow. Repeats aside, a list that
+   more than half of them have runs straight through, and so do all if one order lets them.
 5. Segments that are stacked are true alternatives: no variety has two of them.
 6. A strand never touches a segment that it skips, and never hides another strand by running along it.
 7. A file with a mistake is refused with its line number, and no run overwrites my input.
@@ -30,7 +30,7 @@
   typographic dash, and a word that ends in a colon.
 - In the vote on the order, a repeated segment counts where the variety first has it, and a reversed
   stretch counts as if it were put back.
-- Alternatives of different lengths line up at their right ends.
+- Alternatives of different lengths line up at the right, where they rejoin.
 - Boxes aren't to scale, since the input has no lengths. The map is one row, however long.
 - A shared strand's width grows with the square root of its varieties. If their names don't fit at its
   tips, the key lists them.

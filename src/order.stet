@@ -18,8 +18,14 @@ pub fn find(gathered: [Strand], is_flipped: [Bool]) -> List<Segment> {
     }
   }
 
-  ballots = gathered.map(strand => ballot(strand.passes, is_flipped, carriers))
-  links = count_votes(gathered, ballots, carriers).sorted_by(link => -link.votes)
+  // Ties go to the first voter. A ballot takes a leftward stretch for one inversion, which may be
+  // wrong, so the strands with the least of that guesswork go first.
+  voters = gathered.sorted_by(strand => {
+    strand.passes.count(pass => strands.heading(pass, is_flipped) is :left)
+  })
+
+  ballots = voters.map(strand => ballot(strand.passes, is_flipped, carriers))
+  links = count_votes(voters, ballots, carriers).sorted_by(link => -link.votes)
   starts = ballots.flat_map(segments => segments.map(segment => Int(segment)))
 
   // The first guess only saves time, since a link that it already obeys needs no search.
@@ -85,7 +91,7 @@ fn nominations(segments: [Segment], carriers: [Int]) -> List<(Segment, Segment)>
 }
 
 // A link for each nominated pair, in its winning direction. A tie goes to the first to nominate it.
-fn count_votes(gathered: [Strand], ballots: [List<Segment>], carriers: [Int]) -> List<Link> {
+fn count_votes(voters: [Strand], ballots: [List<Segment>], carriers: [Int]) -> List<Link> {
   // For each segment, its position on each ballot that has it.
   var positions = List.filled(carriers.size, Map<Int, Int>())
   for voter, segments in ballots {
@@ -102,7 +108,7 @@ fn count_votes(gathered: [Strand], ballots: [List<Segment>], carriers: [Int]) ->
       var ayes = 0, noes = 0
       for voter, position in positions[first] {
         other = positions[second].get(voter) else continue
-        votes = gathered[voter].varieties.size
+        votes = voters[voter].varieties.size
         if position < other { ayes += votes } else { noes += votes }
       }
 

@@ -13,6 +13,7 @@ test ordered {
   "x: A C B D\ny: A B C D"             => "A C B D"  // But it wins a tie.
   "x: A B C\ny: B C A\nz: C A B"       => "A B C"    // These outvote each other in a circle.
   "x: A C- B- D\ny: A B C D"           => "A B C D"  // An inversion agrees with the order.
+  "x: A B- C- D\ny: A B C D"           => "A B C D"  // Two inversions don't make y look rearranged.
   "x: C- B- A-\ny: A B C"              => "A B C"
   "x: C- B- A-"                        => "C B A"  // These are all flipped.
   "x: A B C B C A D"                   => "A B C D"
