@@ -123,15 +123,51 @@ test "a box is flipped exactly when most passes run backward" (lists: Lists) {
   }
 }
 
-test "no strand runs along another, or along itself" (lists: Lists) {
-  drawn = lines(svg_of(samples.file(lists)))
+// The pairs of straight pieces that lie the same way, and whose paint overlaps.
+fn overlaps(drawn: [Line]) -> List<(Area, Area)> {
+  var found = List<(Area, Area)>()
   for command in [u8('H'), 'V'] {
     areas = drawn.flat_map(line => {
       line.pieces.filter(piece => piece.command == command).map(piece => piece.area(line.width))
     })
 
-    for at, area in areas { expect not areas[..at].any(other => other.meets(area)) }
+    var in_reach = List<Area>()
+    for area in areas.sorted_by(area => area.left) {
+      in_reach.retain(other => area.left < other.right)
+      for other in in_reach {
+        if other.meets(area) { found.push((other, area)) }
+      }
+
+      in_reach.push(area)
+    }
   }
+
+  found
+}
+
+test "no strand runs along another, or along itself" (lists: Lists) {
+  expect overlaps(lines(svg_of(samples.file(lists)))) == []
+}
+
+// Expects that each variety's strand gives back its line of the file, and runs along no strand.
+fn expect_readable(file: Str) {
+  svg = svg_of(file)
+  (drawn, boxes) = (lines(svg), panes(svg))
+  expect overlaps(drawn) == []
+
+  read_back = drawn.flat_map(line => {
+    list = follow(line, boxes)
+    line.names.split_text(", ").map(name => "{name}: {list}")
+  })
+
+  expect read_back.sorted().join("\n") == file.lines().sorted().join("\n")
+}
+
+const crowded_panels = embed "../test/crowded/"
+
+test "every strand can be followed through the saved crowded panels" {
+  (_, file) = crowded_panels[each(0..crowded_panels.size)]
+  expect_readable(file.utf8() else panic("a panel is text"))
 }
 
 fn translation(tag: Str) -> List<Int> {
