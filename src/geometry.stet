@@ -99,6 +99,14 @@ fn Bends.width(self) -> Int { @length() + @stagger(@lowest - @highest) }
 
 // The two ends of the bend between these heights, in a zone that starts at `x`.
 fn Bends.place(self, x: Int, left_y: Int, right_y: Int) -> (Point, Point) {
+  require @rise >= 0 and @widest >= 0
+  require @highest <= (left_y + right_y) / 2 <= @lowest
+
+  // Every bend stays in the zone, and spans its middle third. So a strand has left its lane well
+  // before any other arrives at that height, and their level parts can't meet.
+  claim x <= result.0.x <= x + @width() / 3
+  claim x + @width() - @width() / 3 <= result.1.x <= x + @width()
+
   middle = (left_y + right_y) / 2
   start = x + @stagger(if left_y < right_y { @lowest - middle } else { middle - @highest })
   (Point { x: start, y: left_y }, Point { x: start + @length(), y: right_y })

@@ -170,6 +170,10 @@ test "every strand can be followed through the saved crowded panels" {
   expect_readable(file.utf8() else panic("a panel is text"))
 }
 
+test "every strand can be followed through a crowded panel of related varieties" (seed: u64) {
+  expect_readable(samples.family(seed))
+}
+
 fn translation(tag: Str) -> List<Int> {
   between(tag, "translate(", ")").words().map(word => number(word))
 }

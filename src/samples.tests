@@ -1,4 +1,5 @@
 // Generated panels for the tests. They use few segments, so that the varieties overlap a lot.
+import random
 
 pub type Letter = a | b | c | d | e | f
 pub data Word { letter: Letter, is_backward: Bool }
@@ -14,4 +15,41 @@ pub fn file(lists: [Words]) -> Text {
   var text = ""
   for index, words in lists { text.add("v{index}: {spell(words)}\n") }
   text
+}
+
+type Mutation = deletion | inversion | repeat | substitution | late_start | early_end
+
+// The file for a crowded panel of related varieties. Each is a copy of an earlier one, with a few
+// small changes or none. That makes a tall map with short bends, which unrelated lists don't.
+pub fn family(seed: u64) -> Text {
+  var rng = random.new(seed)
+  var lists: List<List<Text>> = [List.filled_by(12, number => "s{number}")]
+  for _ in 1..rng.between(20, 80) {
+    var child = copy lists[rng.below(lists.size)]
+    for _ in 0..rng.below(3) {
+      if not child.is_empty() { child = mutated(child, edit rng) }
+    }
+
+    if not child.is_empty() { lists.push(child) }
+  }
+
+  List.filled_by(lists.size, index => "v{index}: {lists[index].join(" ")}\n").join("")
+}
+
+fn mutated(words: [Text], edit rng: random.Rng) -> List<Text> {
+  start = rng.below(words.size)
+  end = min(start + rng.between(1, 2), words.size)
+  (before, stretch, after) = (words[..start], words[start..end], words[end..])
+  match Mutation.all[rng.below(Mutation.all.size)] {
+    :deletion => before + after
+    :inversion => before + stretch.reversed().map(word => turned(word)) + after
+    :repeat => before + stretch + stretch + after
+    :substitution => before + stretch.map(word => "x{word}") + after
+    :late_start => stretch + after
+    :early_end => before + stretch
+  }
+}
+
+fn turned(word: Str) -> Text {
+  if word.strip_suffix("-") is some(name) { name } else { "{word}-" }
 }

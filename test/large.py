@@ -1,5 +1,6 @@
 #!/usr/bin/env python3
-"""Draws large panels with the built program, and follows every strand through the parsed SVG."""
+"""Draws large panels with the built program, follows every strand through the parsed SVG, and checks
+that none runs along another."""
 import bisect
 import os
 import random
@@ -56,24 +57,48 @@ def read_columns(root):
     return columns
 
 
-def follow(path, columns, edges):
-    passes, x, y = [], 0, 0
+def straights(path):
+    """Yields each straight piece's command, where it lies across its way, and its start and end."""
+    x, y = 0, 0
     for command, text in re.findall(r"([A-Z])([^A-Z]*)", path):
         numbers = [int(word) for word in text.split()]
         if command == "H":
-            low, high = sorted([x, numbers[0]])
+            yield command, y, x, numbers[0]
+            x = numbers[0]
+        elif command == "V":
+            yield command, x, y, numbers[0]
+            y = numbers[0]
+        else:
+            x, y = numbers[-2:]
+
+
+def follow(path, columns, edges):
+    passes = []
+    for command, y, start, end in straights(path):
+        if command == "H":
+            low, high = sorted([start, end])
             crossed = edges[bisect.bisect(edges, low):bisect.bisect(edges, high)]
-            travels_left = numbers[0] < x
+            travels_left = end < start
             for edge in reversed(crossed) if travels_left else crossed:
                 for top, bottom, name, points_left in columns[edge]:
                     if top <= y <= bottom:
                         passes.append((name, travels_left != points_left))
-            x = numbers[0]
-        elif command == "V":
-            y = numbers[0]
-        else:
-            x, y = numbers[-2:]
     return passes
+
+
+def check_apart(lines):
+    """Sweeps along each way, noting how far each row or column of pixels has been painted."""
+    pieces = sorted(
+        (min(start, end), max(start, end), command, across, int(line.get("stroke-width")) // 2)
+        for line in lines
+        for command, across, start, end in straights(line.get("d"))
+        if start != end
+    )
+    painted = {"H": {}, "V": {}}
+    for low, high, command, across, half in pieces:
+        for pixel in range(across - half, across + half):
+            assert painted[command].get(pixel, low) <= low, f"two {command} pieces at {pixel} overlap from {low}"
+            painted[command][pixel] = high
 
 
 def check(lists):
@@ -89,9 +114,12 @@ def check(lists):
     strands = [group for group in root.iter(SVG + "g") if group.get("class") == "strand"]
     assert len(strands) == len({tuple(passes) for passes in lists}), "expected a strand for each list"
 
+    lines = [strand.find(SVG + "path[@class='line']") for strand in strands]
+    check_apart(lines)
+
     seen = []
-    for strand in strands:
-        passes = follow(strand.find(SVG + "path[@class='line']").get("d"), columns, edges)
+    for strand, line in zip(strands, lines):
+        passes = follow(line.get("d"), columns, edges)
         for name in strand.find(SVG + "title").text.split(":")[0].split(", "):
             assert passes == lists[int(name[1:])], f"{name}'s strand doesn't give back its list"
             seen.append(int(name[1:]))
