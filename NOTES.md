@@ -18,8 +18,10 @@
 4. Segments read left to right in the order that most varieties follow. Repeats aside, a list that
    more than half of them have runs straight through, and so do all if one order lets them.
 5. Segments that are stacked are true alternatives: no variety has two of them.
-6. A strand never touches a segment that it skips, and never hides another strand by running along it.
-7. A file with a mistake is refused with its line number, and no run overwrites my input.
+6. A strand never touches a segment that it skips.
+7. However many varieties I give, no strand runs along another strand, or along itself. Strands may
+   cross, but the paint of two straight stretches that lie the same way never overlaps, even in part.
+8. A file with a mistake is refused with its line number, and no run overwrites my input.
 
 ## Other rules
 - Names are compared exactly, so `a` and `A` are different segments.

@@ -87,8 +87,13 @@ pub fn spread(made: Plan, column_widths: [Int], label_widths: [Int]) -> Geometry
 // middles.
 type Bends { rise: Int, widest: Int, highest: Int, lowest: Int }
 
-// The width of each bend, which keeps the steepest one gentle, and a thick one from creasing.
-fn Bends.length(self) -> Int { min_bend_width + @rise + @widest / 2 }
+// The width of each bend, which keeps the steepest one gentle, and a thick one from creasing. In a
+// tall gap it grows until the whole stagger is at most half of it. Cutting the stagger short
+// instead would let neighbors pinch together.
+fn Bends.length(self) -> Int {
+  gentle = min_bend_width + @rise + @widest / 2
+  max(gentle, ((@lowest - @highest) * @rise).isqrt() + 1)
+}
 
 // Strands that bend side by side would pinch together on the slope. So, like runners on a track,
 // the ones on the outside of the curve start later. This is the delay for a middle that far

@@ -35,6 +35,14 @@ test "of two strands that bend side by side, the one on the outside starts later
   expect bends.width() == 89
 }
 
+test "a tall gap gets longer bends, so that two at its edge still cross" {
+  // Gentle bends would be 84 long, with 142 of stagger.
+  bends = Bends { rise: 60, widest: 8, highest: 30, lowest: 430 }
+  expect bends.place(0, 400, 460) == (Point { x: 0, y: 400 }, Point { x: 155, y: 460 })
+  expect bends.place(0, 460, 400) == (Point { x: 77, y: 460 }, Point { x: 232, y: 400 })
+  expect bends.width() == 232
+}
+
 test "only a reversed pass gets three arrows" {
   marks = spread_out("x: A B- C\ny: A B C").outlines[0].marks
   expect marks.map(mark => mark.heading) == [:right, :right, :left, :left, :left, :right, :right]
