@@ -1,22 +1,19 @@
 # Notes
 
 ## Open questions about the spec
-- **Is a segment always flipped when most passes run backward?** The spec says "only when". Here it's
-  always flipped then, and a tie isn't. So a segment that only occurs inside one variety's inversion
-  is flipped, and that strand turns around to read it.
-- **What if no order suits most varieties?** Three varieties can outvote each other in a circle. Here
-  the pairs of segments that the most varieties agree on are settled first, and a tie goes to the
-  variety with the fewest reversed passes, and then to the one that's earlier in the file.
-- **Does a list match the same list read from its other end?** Here it doesn't: `A B` and `B- A-` get
-  a strand each, running opposite ways.
+None.
 
 ## Rules that must always hold
 1. Following a strand gives back my variety's exact segments, directions and repeats.
-2. Varieties share a strand exactly when their whole lists match, and no variety is left out.
+2. Varieties share a strand exactly when their whole lists match, and no variety is left out. A list
+   doesn't match the same list read from its other end, so `A B` and `B- A-` get a strand each.
 3. A segment is flipped exactly when more than half of the passes through it run backward. Each
-   variety counts, and so does each repeat.
+   variety counts, and so does each repeat. A tie isn't flipped.
 4. Segments read left to right in the order that most varieties follow. Repeats aside, a list that
-   more than half of them have runs straight through, and so do all if one order lets them.
+   more than half of them have runs straight through, and so do all if one order lets them. The order
+   comes from a vote, in which the pairs of segments that the most varieties agree on are settled
+   first. A tie goes to the variety with the fewest reversed passes, and then to the one that's
+   earlier in the file.
 5. Segments that are stacked are true alternatives: no variety has two of them.
 6. A strand never touches a segment that it skips.
 7. However many varieties I give, no strand runs along another strand, or along itself. Strands may
@@ -32,6 +29,8 @@
   typographic dash, and a word that ends in a colon.
 - In the vote on the order, a repeated segment counts where the variety first has it, and a reversed
   stretch counts as if it were put back.
+- A segment that only occurs inside one variety's inversion is flipped, and that strand turns around
+  to read it.
 - Alternatives of different lengths line up at the right, where they rejoin.
 - Boxes aren't to scale, since the input has no lengths. The map is one row, however long.
 - A shared strand's width grows with the square root of its varieties. If their names don't fit at its
