@@ -5,7 +5,7 @@ data Area { left: Int, right: Int, top: Int, bottom: Int }
 data Pane { name: Text, area: Area, points_left: Bool }
 
 // One command of a strand's path.
-data Piece { command: u8, from_x: Int, from_y: Int, to_x: Int, to_y: Int }
+data Piece { command: u8, from_x: Int, from_y: Int, to_x: Int, to_y: Int, numbers: List<Int> }
 data Line { names: Text, width: Int, pieces: List<Piece> }
 
 fn svg_of(text: Str) -> Text { draw(panel.parse(text), "Title").xml() }
@@ -52,7 +52,7 @@ fn pieces(path: Str) -> List<Piece> {
     }
 
     if text[0] != 'M' {
-      found.push(Piece { command: text[0], from_x: x, from_y: y, to_x, to_y })
+      found.push(Piece { command: text[0], from_x: x, from_y: y, to_x, to_y, numbers })
     }
 
     x = to_x
@@ -181,6 +181,70 @@ test "keeping strands apart adds at most 5% to the size of a crowded map" {
 
 test "every strand can be followed through a crowded panel of related varieties" (seed: u64) {
   expect_readable(samples.family(seed))
+}
+
+data Spot { x: F64, y: F64 }
+
+// An S-curve, with spots along its center line from left to right.
+data Bend { area: Area, width: Int, spots: List<Spot> }
+
+const spot_count = 25
+
+fn Piece.bend(self, width: Int) -> Bend {
+  controls = [@from_x, @from_y] + @numbers
+  spots = List.filled_by(spot_count, at => {
+    t = F64(at) / F64(spot_count - 1)
+    weights = [(1.0 - t).powi(3), 3.0 * t * (1.0 - t).powi(2), 3.0 * t * t * (1.0 - t), t.powi(3)]
+    blend = [0, 1].map(axis => [0, 1, 2, 3].sum(n => weights[n] * F64(controls[2 * n + axis])))
+    Spot { x: blend[0], y: blend[1] }
+  })
+
+  Bend { area: @area(width), width, spots: spots.sorted_by(spot => spot.x) }
+}
+
+fn Bend.crosses(self, other: Bend) -> Bool {
+  last = spot_count - 1
+  (@spots[0].y < other.spots[0].y) != (@spots[last].y < other.spots[last].y)
+}
+
+fn Bend.touches(self, other: Bend) -> Bool {
+  reach = F64(@width + other.width) / 2.0
+  for at in 1..spot_count {
+    if other.spots.any(spot => spot.distance(@spots[at - 1], @spots[at]) < reach) { return true }
+  }
+
+  false
+}
+
+// How far the spot is from the straight piece between two others.
+fn Spot.distance(self, from: Spot, to: Spot) -> F64 {
+  (dx, dy) = (to.x - from.x, to.y - from.y)
+  along = (((@x - from.x) * dx + (@y - from.y) * dy) / (dx * dx + dy * dy)).clamp(0.0, 1.0)
+  (from.x + along * dx - @x).hypot(from.y + along * dy - @y)
+}
+
+// The pairs of bends whose paint overlaps, although neither crosses the other.
+fn pinches(drawn: [Line]) -> List<(Area, Area)> {
+  bends = drawn.flat_map(line => {
+    line.pieces.filter(piece => piece.command == 'C').map(piece => piece.bend(line.width))
+  })
+
+  var found = List<(Area, Area)>()
+  for at, bend in bends {
+    for other in bends[..at] {
+      if bend.area.meets(other.area) and not bend.crosses(other) and bend.touches(other) {
+        found.push((other.area, bend.area))
+      }
+    }
+  }
+
+  found
+}
+
+test "a thin strand stays clear of a very thick one that bends beside it" {
+  file =
+    samples.with_copies([(500, "A B C D"), (500, "A B C- D E"), (500, "C- E-"), (1, "A B C D E")])
+  expect pinches(lines(svg_of(file))) == []
 }
 
 fn translation(tag: Str) -> List<Int> {

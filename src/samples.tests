@@ -17,6 +17,16 @@ pub fn file(lists: [Words]) -> Text {
   text
 }
 
+// The file for a panel in which each list is shared by this many varieties.
+pub fn with_copies(groups: [(Size, Text)]) -> Text {
+  var text = ""
+  for index, (count, list) in groups {
+    for number in 0..count { text.add("v{index}.{number}: {list}\n") }
+  }
+
+  text
+}
+
 type Mutation = deletion | inversion | repeat | substitution | late_start | early_end
 
 // The file for a crowded panel of related varieties. Each is a copy of an earlier one, with a few
