@@ -247,6 +247,12 @@ test "a thin strand stays clear of a very thick one that bends beside it" {
   expect pinches(lines(svg_of(file))) == []
 }
 
+test "strands of any thickness only touch on a bend if they cross" (seed: u64) {
+  file = samples.lopsided_family(seed)
+  expect pinches(lines(svg_of(file))) == []
+  expect_readable(file)
+}
+
 fn translation(tag: Str) -> List<Int> {
   between(tag, "translate(", ")").words().map(word => number(word))
 }

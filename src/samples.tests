@@ -18,7 +18,7 @@ pub fn file(lists: [Words]) -> Text {
 }
 
 // The file for a panel in which each list is shared by this many varieties.
-pub fn with_copies(groups: [(Size, Text)]) -> Text {
+pub fn with_copies(groups: [(Int, Text)]) -> Text {
   var text = ""
   for index, (count, list) in groups {
     for number in 0..count { text.add("v{index}.{number}: {list}\n") }
@@ -29,12 +29,26 @@ pub fn with_copies(groups: [(Size, Text)]) -> Text {
 
 type Mutation = deletion | inversion | repeat | substitution | late_start | early_end
 
-// The file for a crowded panel of related varieties. Each is a copy of an earlier one, with a few
-// small changes or none. That makes a tall map with short bends, which unrelated lists don't.
+// The file for a crowded panel of related varieties. That makes a tall map with short bends, which
+// unrelated lists don't.
 pub fn family(seed: u64) -> Text {
   var rng = random.new(seed)
+  count = rng.between(20, 80)
+  lists = relatives(count, edit rng)
+  List.filled_by(lists.size, index => "v{index}: {lists[index]}\n").join("")
+}
+
+// The file for a few related lists, of which some are rare and some have hundreds of varieties.
+pub fn lopsided_family(seed: u64) -> Text {
+  var rng = random.new(seed)
+  lists = relatives(10, edit rng)
+  with_copies(lists.map(list => ([1, 1, 5, 14, 70, 400][rng.below(6)], list)))
+}
+
+// Up to `count` lists. Each is a copy of an earlier one, with a few small changes or none.
+fn relatives(count: Int, edit rng: random.Rng) -> List<Text> {
   var lists: List<List<Text>> = [List.filled_by(12, number => "s{number}")]
-  for _ in 1..rng.between(20, 80) {
+  for _ in 1..count {
     var child = copy lists[rng.below(lists.size)]
     for _ in 0..rng.below(3) {
       if not child.is_empty() { child = mutated(child, edit rng) }
@@ -43,7 +57,7 @@ pub fn family(seed: u64) -> Text {
     if not child.is_empty() { lists.push(child) }
   }
 
-  List.filled_by(lists.size, index => "v{index}: {lists[index].join(" ")}\n").join("")
+  lists.map(words => words.join(" "))
 }
 
 fn mutated(words: [Text], edit rng: random.Rng) -> List<Text> {
