@@ -18,6 +18,7 @@ None.
 6. A strand never touches a segment that it skips.
 7. However many varieties I give, no strand runs along another strand, or along itself. Strands may
    cross, but the paint of two straight stretches that lie the same way never overlaps, even in part.
+   Strands that bend side by side stay apart, however thick they are.
 8. A file with a mistake is refused with its line number, and no run overwrites my input.
 
 ## Other rules

@@ -152,50 +152,61 @@ fn Pile.choose_sides(self, group: Detours, tracks: [Track], missed: Spine) -> Li
   if group.is_loop {
     lanes.map(lane => tracks[lane.track].side)
   } else if @traffic(group.block) > missed.traffic {
-    lanes.map(lane => missed.side_for(@homes[lane.track]))
+    lanes.map(lane => missed.side_for(@places[lane.track]))
   } else {
     List.filled(lanes.size, missed.side_for(@middle(group.block)))
   }
 }
 
-// `taken` is the heights that are in use in each column.
-type Pile { widths: List<Int>, homes: List<Int>, taken: List<Extent?>, levels: List<List<Int>> }
+type Pile {
+  widths: List<Int>,
+  homes: List<Int>,
+  places: List<Int>,     // The homes if all lanes were `lane_gap` apart. Sides are chosen by these.
+  taken: List<Extent?>,  // The heights that are in use in each column.
+  levels: List<List<Int>>,
+}
 
 fn Pile.new(tracks: [Track], column_count: Size) -> Pile {
   widths = tracks.map(track => track.width)
   Pile {
-    homes: centers(widths),
+    homes: centers(widths.map(width => lane_height(width))),
+    places: centers(widths.map(width => width + lane_gap)),
     widths,
     taken: List<Extent?>.filled(column_count, none),
     levels: tracks.map(track => List.filled(track.runs.size, 0)),
   }
 }
 
-// The center lines of lanes of these widths, side by side from 0 down.
-fn centers(widths: [Int]) -> List<Int> {
+// Even with their bends staggered, neighbors' center lines come up to a ninth closer on a slope. So
+// the space around a thick strand grows with its width.
+fn lane_height(width: Int) -> Int { width + max(lane_gap, width / 6) }
+
+// The center lines of lanes of these heights, side by side from 0 down.
+fn centers(heights: [Int]) -> List<Int> {
   var found = List<Int>(), top = 0
-  for width in widths {
-    found.push(top + (width + lane_gap) / 2)
-    top += width + lane_gap
+  for height in heights {
+    found.push(top + height / 2)
+    top += height
   }
 
   found
 }
 
-// The height that the block's lanes fill.
+// How busy the block is, with thick strands counting for more.
 fn Pile.traffic(self, block: Block) -> Int {
   block.lanes.sum(lane => @widths[lane.track] + lane_gap)
 }
 
 fn Pile.middle(self, block: Block) -> Int {
-  block.lanes.sum(lane => @homes[lane.track]) / block.lanes.size
+  block.lanes.sum(lane => @places[lane.track]) / block.lanes.size
 }
 
 // Puts the block as near home as it can be on that side of the pile, with some room above and below
 // its lanes, and returns all that it takes up.
 fn Pile.add(edit self, block: Block, side: Side, room_above: Int, room_below: Int) -> Extent {
-  offsets = centers(block.lanes.map(lane => @widths[lane.track])).map(center => room_above + center)
-  height = room_above + @traffic(block) + room_below
+  heights = block.lanes.map(lane => lane_height(@widths[lane.track]))
+  offsets = centers(heights).map(center => room_above + center)
+  height = room_above + heights.sum() + room_below
 
   var top = @straightest_top(block, offsets)
   for column in block.span.start..block.span.end {
