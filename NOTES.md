@@ -1,7 +1,9 @@
 # Notes
 
 ## Open questions about the spec
-None.
+- **Does a very shallow crossing count as running along?** Here it counts as a crossing. All the bends
+  between two columns are as long as the steepest needs, so on a tall map two neighbors that swap
+  places can take hundreds of pixels to do it, and over a thousand on some panels of 120 varieties.
 
 ## Rules that must always hold
 1. Following a strand gives back my variety's exact segments, directions and repeats.

@@ -26,6 +26,7 @@ map can't be written.
   so its arrow points left.
 - A thick strand is several varieties with the same list. Strands that share a rearrangement are laid
   side by side where they can be.
+- Strands cross, but never merge or fork. On a tall map a crossing can be long and shallow.
 
 ## What's proved and what's tested
 
@@ -37,10 +38,17 @@ These are proved of the steps that plan the map, for every input on which they f
   repeats.
 - No variety has two segments in one column.
 
-Reading the file, joining those steps together and turning the plan into pixels are only tested. The
-tests follow each strand through the SVG's own shapes, on generated panels and on one of a million
-passes. On the generated ones they also check that no strand grazes a box, and that no straight part
-of a strand runs along another. Saving whole or not at all, and never over the input, is tested too.
+One thing is proved of the drawing: however tall the map, a bend starts in the first third of the room
+for bends between two columns, and ends in the last third. That's what keeps a strand from arriving in
+a lane that another hasn't left yet. That no strand runs along another in the finished picture is only
+tested.
+
+Reading the file, joining those steps together and the rest of turning the plan into pixels are only
+tested too. The tests follow each strand through the SVG's own shapes, and check that no straight part
+of a strand runs along another, on generated panels, on crowded ones and on one of a million passes.
+On all but the large ones they check that no strand grazes a box. On small panels with thick and thin
+strands, they check that two bends only touch if they cross. Saving whole or not at all, and never
+over the input, is tested too.
 
 The left-to-right order is only tested. It comes from a vote, so where the varieties disagree a lot it
 may not be the best that's possible. The strands read back exactly in any order.
