@@ -91,6 +91,8 @@ type Bends { rise: Int, widest: Int, highest: Int, lowest: Int }
 // tall gap it grows until the whole stagger is at most half of it. Cutting the stagger short
 // instead would let neighbors pinch together.
 fn Bends.length(self) -> Int {
+  claim result > 0 and result * result > (@lowest - @highest) * @rise
+
   gentle = min_bend_width + @rise + @widest / 2
   max(gentle, ((@lowest - @highest) * @rise).isqrt() + 1)
 }
@@ -98,7 +100,11 @@ fn Bends.length(self) -> Int {
 // Strands that bend side by side would pinch together on the slope. So, like runners on a track,
 // the ones on the outside of the curve start later. This is the delay for a middle that far
 // outside.
-fn Bends.stagger(self, distance: Int) -> Int { distance * @rise / (2 * @length()) }
+fn Bends.stagger(self, distance: Int) -> Int {
+  claim if @rise >= 0 and 0 <= distance <= @lowest - @highest { 0 <= 2 * result <= @length() }
+
+  distance * @rise / (2 * @length())
+}
 
 fn Bends.width(self) -> Int { @length() + @stagger(@lowest - @highest) }
 
