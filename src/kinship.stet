@@ -21,6 +21,8 @@ fn junctions(passes: [Pass]) -> Set<Junction> {
 // For each strand, its junctions that at most half of the varieties have. Each is given as a rank,
 // from the most widely shared down.
 fn rearrangements(gathered: [Strand]) -> List<List<Int>> {
+  claim result.size == gathered.size
+
   var carriers = Map<Junction, Int>()
   for strand in gathered {
     for junction in junctions(strand.passes) {
@@ -44,6 +46,9 @@ pub data Arrangement { upper: List<Int>, lower: List<Int> }
 // The families go to the top and the bottom in turn, where their detours cross little, and the
 // strands with no rearrangement are left in the middle.
 pub fn arrange(gathered: [Strand]) -> Arrangement {
+  // Every strand gets one place.
+  claim is_permutation(result.upper + result.lower, range_list(0, gathered.size))
+
   keys = rearrangements(gathered)
   everyone = List.filled_by(gathered.size, index => index)
 
@@ -52,12 +57,34 @@ pub fn arrange(gathered: [Strand]) -> Arrangement {
     .filter(index => not keys[index].is_empty())
     .sorted_by(index => keys[index] + [Int.max_value()])
 
-  var top = List<Int>(), bottom = List<Int>()
-  for family in rearranged.chunks_by(index => keys[index][0]) {
-    if top.size <= bottom.size { top.extend(family) } else { bottom.extend(family) }
+  var halves = Arrangement { upper: [], lower: [] }
+  families = rearranged.chunks_by(index => keys[index][0])
+  for at, family in families {
+    invariant is_permutation(halves.upper + halves.lower, families[..at].flat_map(done => done))
+
+    halves.add(family)
   }
 
   plain = everyone.filter(index => keys[index].is_empty())
-  if top.size <= bottom.size { top.extend(plain) } else { bottom.extend(plain) }
-  Arrangement { upper: top, lower: bottom.reversed() }
+  prove families.flat_map(family => family) == rearranged
+  prove everyone == range_list(0, gathered.size)
+  proof permutation_partition(
+    everyone,
+    index => not keys[index].is_empty(),
+    index => keys[index].is_empty(),
+  )
+  prove is_permutation(rearranged + plain, everyone)
+  prove is_permutation(halves.upper + halves.lower, rearranged)
+  prove is_permutation(halves.upper + halves.lower + plain, everyone)
+  halves.add(plain)
+  prove is_permutation(halves.upper + halves.lower, everyone)
+  halves.lower.reverse()
+  halves
+}
+
+// Adds the strands to the smaller half.
+fn Arrangement.add(edit self, family: [Int]) {
+  claim is_permutation(@upper + @lower, old @upper + old @lower + family)
+
+  if @upper.size <= @lower.size { @upper.extend(family) } else { @lower.extend(family) }
 }
