@@ -19,15 +19,69 @@ pub data Plan {
 }
 
 pub fn make(described: Panel) -> Plan {
+  // Every variety is on a strand, and on no other, since strands with the same list are one.
+  claim every variety in described.varieties {
+    any strand in result.strands { strand.varieties.has(variety) }
+  }
+
+  claim result.strands.all_distinct(strand => strand.passes)
+
+  // A strand has exactly the varieties with its list.
+  claim every strand in result.strands {
+    not strand.varieties.is_empty()
+      and strand.varieties == described.varieties.filter(variety => variety.passes == strand.passes)
+  }
+
+  // Each strand has a track. Its route is unbroken, and gives back the list of each of its
+  // varieties.
+  claim result.tracks.size == result.strands.size
+  claim every index, strand in result.strands {
+    every variety in strand.varieties {
+      routes.reads_as(result.tracks[index].runs, variety.passes, result.columns, result.is_flipped)
+    }
+  }
+
+  // A track is thick exactly when it's shared.
+  claim every index, strand in result.strands {
+    result.tracks[index].width >= 8
+      and (result.tracks[index].width > 8) == (strand.varieties.size > 1)
+  }
+
+  // A segment is flipped exactly when most passes through it run backward.
+  claim result.is_flipped.size == described.segment_names.size
+  claim every segment, is_flipped in result.is_flipped {
+    is_flipped == strands.is_mostly_backward(described.varieties, segment)
+  }
+
+  // No variety has two segments in one column.
+  claim every variety in described.varieties {
+    every a in variety.passes {
+      every b in variety.passes {
+        a.segment == b.segment or result.columns[a.segment] != result.columns[b.segment]
+      }
+    }
+  }
+
   gathered = strands.gather(described.varieties)
   is_flipped = strands.flips(described.segment_names.size, described.varieties)
   assigned = columns.assign(order.find(gathered, is_flipped), gathered)
   column_count = (assigned.max() else panic("a panel has a segment")) + 1
 
   arrangement = kinship.arrange(gathered)
-  arranged = (arrangement.upper + arrangement.lower).map(index => copy gathered[index])
+  top_to_bottom = arrangement.upper + arrangement.lower
+  arranged = top_to_bottom.map(index => copy gathered[index])
+  prove gathered == range_list(0, gathered.size).map(index => gathered[index])
+  proof permutation_map(top_to_bottom, range_list(0, gathered.size), index => gathered[index])
+  prove is_permutation(arranged, gathered)
   var tracks = List<Track>()
   for at, strand in arranged {
+    invariant tracks.size == at
+    invariant every index, track in tracks {
+      routes.reads_as(track.runs, arranged[index].passes, assigned, is_flipped)
+        and track.width >= 8
+        and (track.width > 8) == (arranged[index].varieties.size > 1)
+    }
+
     tracks.push(Track {
       runs: routes.thread(strand.passes, assigned, is_flipped),
       width: strand_width(strand.varieties.size),
@@ -41,4 +95,9 @@ pub fn make(described: Panel) -> Plan {
 
 // It grows with the square root, so that a hundred matching varieties don't dwarf the rest. It's
 // even, so that a strand's edges fall on whole pixels.
-pub fn strand_width(variety_count: Size) -> Int { 2 * (36 * variety_count).isqrt() - 4 }
+pub fn strand_width(variety_count: Size) -> Int {
+  claim if variety_count == 1 { result == 8 }
+  claim if variety_count > 1 { result > 8 }
+
+  2 * (36 * variety_count).isqrt() - 4
+}

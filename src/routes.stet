@@ -21,12 +21,7 @@ pub data Span { start: Int, end: Int }
 
 // A strand turns around wherever a run has the opposite heading from the one before it.
 pub fn thread(passes: [Pass], columns: [Int], is_flipped: [Bool]) -> List<Run> {
-  // Following the route gives back the passes: their segments, directions and repeats.
-  claim result.filter_map(run => reading(run, is_flipped)) == passes
-
-  // The route is unbroken, and it crosses each of its segments in that segment's own column.
-  claim every at in 1..result.size { result[at - 1].to == result[at].from }
-  claim every run in result { is_in_place(run, columns) }
+  claim reads_as(result, passes, columns, is_flipped)
 
   var runs = List<Run>()
   for pass in passes {
@@ -46,6 +41,14 @@ pub fn thread(passes: [Pass], columns: [Int], is_flipped: [Bool]) -> List<Run> {
   runs
 }
 
+// Whether following the route gives back the passes: their segments, directions and repeats. It has
+// to be unbroken, and to cross each of its segments in that segment's own column.
+pub spec fn reads_as(runs: [Run], passes: [Pass], columns: [Int], is_flipped: [Bool]) -> Bool {
+  runs.filter_map(run => reading(run, is_flipped)) == passes
+    and (every at in 1..runs.size { runs[at - 1].to == runs[at].from })
+    and every run in runs { is_in_place(run, columns) }
+}
+
 // What a reader makes of a run. The arrow on a segment points right, or left if it's flipped, and a
 // strand that travels with the arrow reads the segment forward.
 spec fn reading(run: Run, is_flipped: [Bool]) -> Pass? {
@@ -56,7 +59,7 @@ spec fn reading(run: Run, is_flipped: [Bool]) -> Pass? {
   Pass { segment, direction }
 }
 
-spec fn is_in_place(run: Run, columns: [Int]) -> Bool {
+pub spec fn is_in_place(run: Run, columns: [Int]) -> Bool {
   segment = run.through else return run.from != run.to
   columns.get(segment) is some(column)
     and min(run.from, run.to) == column

@@ -33,7 +33,7 @@ pub fn gather(varieties: [Variety]) -> List<Strand> {
 pub fn flips(segment_count: Size, varieties: [Variety]) -> List<Bool> {
   claim result.size == segment_count
   claim every segment in 0..segment_count {
-    result[segment] == (2 * backward_passes(varieties, segment) > all_passes(varieties, segment))
+    result[segment] == is_mostly_backward(varieties, segment)
   }
 
   // How many more passes run backward than forward.
@@ -57,6 +57,10 @@ pub fn flips(segment_count: Size, varieties: [Variety]) -> List<Bool> {
   }
 
   lead.map(votes => votes > 0)
+}
+
+pub spec fn is_mostly_backward(varieties: [Variety], segment: Segment) -> Bool {
+  2 * backward_passes(varieties, segment) > all_passes(varieties, segment)
 }
 
 spec fn all_passes(varieties: [Variety], segment: Segment) -> Int {
