@@ -3,6 +3,8 @@
 //
 // Each strand has a home height, which it keeps to where it can. Lanes are grouped into blocks, and
 // each block is piled above or below those that are already in its columns, so none can overlap.
+part lane_proofs
+
 import ./panel { Segment }
 import ./routes { Run, Span }
 import ./strands { Heading }
@@ -15,7 +17,7 @@ const box_margin = 8
 pub type Side = above | below
 
 // A strand to be placed. Its turnarounds go on its `side` of the segments.
-pub data Track { runs: List<Run>, width: Int, side: Side }
+pub data Track { runs: List<Run>, width: Size, side: Side }
 
 pub data Extent { top: Int, bottom: Int }
 
@@ -45,6 +47,9 @@ fn Spine.side_for(self, height: Int) -> Side {
 
 // The tracks are given from top to bottom, and `columns` has each segment's column.
 pub fn stack(tracks: [Track], columns: [Int], column_count: Size) -> Heights {
+  proved require are_in_place(tracks, columns)
+  claim lanes_are_apart(tracks, result.levels)
+
   var pile = Pile.new(tracks, column_count)
   var boxes = List.filled(columns.size, Extent { top: 0, bottom: 0 })
 
@@ -52,6 +57,8 @@ pub fn stack(tracks: [Track], columns: [Int], column_count: Size) -> Heights {
   var spine = Map<Int, Spine>()
   blocks = segment_blocks(tracks, columns)
   for segment in List.filled_by(blocks.size, at => at).sorted_by(at => -pile.traffic(blocks[at])) {
+    invariant identical(pile.tracks, tracks) and pile.is_sound()
+
     block = blocks[segment]
     middle = pile.middle(block)
     busiest = spine.get_or_insert(columns[segment], Spine { middle, traffic: pile.traffic(block) })
@@ -63,10 +70,16 @@ pub fn stack(tracks: [Track], columns: [Int], column_count: Size) -> Heights {
   // Short detours go first, so that they nest inside the long ones.
   detours = detour_blocks(tracks, blocks)
   for group in detours.sorted_by(it => (it.block.span.end - it.block.span.start, it.is_loop)) {
-    sides = pile.choose_sides(group, tracks, spine[group.block.span.start])
+    invariant identical(pile.tracks, tracks) and pile.is_sound()
+
+    sides = pile.choose_sides(group, spine[group.block.span.start])
     for side in Side.all {
+      invariant identical(pile.tracks, tracks) and pile.is_sound()
+
       var block = Block { span: group.block.span }
       for at, lane in group.block.lanes {
+        invariant block.span == group.block.span and block.holds(tracks, none)
+
         if sides[at] == side { block.lanes.push(lane) }
       }
 
@@ -80,7 +93,39 @@ pub fn stack(tracks: [Track], columns: [Int], column_count: Size) -> Heights {
     }
   }
 
-  Heights { levels: take pile.levels, boxes }
+  levels = pile.levels.map(track => track.map(level => level else panic("every run has a lane")))
+  Heights { levels, boxes }
+}
+
+// The least white space between two things that mustn't touch.
+const clearance = 6
+
+// Whether any two runs that cross one column are clear of each other, even runs of one track.
+pub spec fn lanes_are_apart(tracks: [Track], levels: [List<Int>]) -> Bool {
+  has_each_run(tracks, levels) and every t, track in tracks {
+    every r, run in track.runs {
+      every u, other_track in tracks {
+        every s, other in other_track.runs {
+          if (t != u or r != s) and share_a_column(run.columns(), other.columns()) {
+            (levels[t][r] - levels[u][s]).abs()
+              >= track.width / 2 + clearance + other_track.width / 2
+          }
+        }
+      }
+    }
+  }
+}
+
+spec fn has_each_run<T: Exact>(tracks: [Track], levels: [List<T>]) -> Bool {
+  levels.size == tracks.size and every t, track in tracks { levels[t].size == track.runs.size }
+}
+
+spec fn share_a_column(a: Span, b: Span) -> Bool { max(a.start, b.start) < min(a.end, b.end) }
+
+pub spec fn are_in_place(tracks: [Track], columns: [Int]) -> Bool {
+  every track in tracks {
+    every run in track.runs { routes.is_in_place(run, columns) }
+  }
 }
 
 fn Track.heading(self) -> Heading {
@@ -101,10 +146,17 @@ fn Lane.rank(self) -> Int {
 // A track's first pass in its overall heading is at home. Its repeats and reversals run along the
 // edge of the box, next to the detours that lead to them.
 fn segment_blocks(tracks: [Track], columns: [Int]) -> List<Block> {
+  proved require are_in_place(tracks, columns)
+  claim are_by_segment(result, tracks, columns)
+
   var blocks = columns.map(column => Block { span: Span { start: column, end: column + 1 } })
   for index, track in tracks {
+    invariant are_by_segment(blocks, tracks, columns)
+
     var visited = Set<Segment>()
     for at, run in track.runs {
+      invariant are_by_segment(blocks, tracks, columns)
+
       segment = run.through else continue
       is_returning = run.heading() != track.heading()
       is_home = not is_returning and not visited.has(segment)
@@ -125,6 +177,8 @@ fn segment_blocks(tracks: [Track], columns: [Int]) -> List<Block> {
 }
 
 fn detour_blocks(tracks: [Track], boxes: [Block]) -> List<Detours> {
+  claim every group in result { group.block.holds(tracks, none) }
+
   var is_home = tracks.map(track => List.filled(track.runs.size, false))
   for box in boxes {
     for lane in box.lanes { is_home[lane.track][lane.run] = lane.is_home }
@@ -132,7 +186,15 @@ fn detour_blocks(tracks: [Track], boxes: [Block]) -> List<Detours> {
 
   var groups = Map<(Span, Bool), Detours>()
   for index, track in tracks {
+    invariant every key, group in groups {
+      group.block.span == key.0 and group.block.holds(tracks, none)
+    }
+
     for at, run in track.runs {
+      invariant every key, group in groups {
+        group.block.span == key.0 and group.block.holds(tracks, none)
+      }
+
       if run.through is not none { continue }
       span = run.columns()
       is_returning = run.heading() != track.heading()
@@ -147,10 +209,10 @@ fn detour_blocks(tracks: [Track], boxes: [Block]) -> List<Detours> {
 
 // A side for each lane. Loops keep to their tracks' sides. Strands that share a deletion go round
 // it together, but if most skip a segment then it's an insertion, and they part to let it through.
-fn Pile.choose_sides(self, group: Detours, tracks: [Track], missed: Spine) -> List<Side> {
+fn Pile.choose_sides(self, group: Detours, missed: Spine) -> List<Side> {
   lanes = group.block.lanes
   if group.is_loop {
-    lanes.map(lane => tracks[lane.track].side)
+    lanes.map(lane => @tracks[lane.track].side)
   } else if @traffic(group.block) > missed.traffic {
     lanes.map(lane => missed.side_for(@places[lane.track]))
   } else {
@@ -159,21 +221,23 @@ fn Pile.choose_sides(self, group: Detours, tracks: [Track], missed: Spine) -> Li
 }
 
 type Pile {
-  widths: List<Int>,
+  tracks: [Track],
   homes: List<Int>,
   places: List<Int>,     // The homes if all lanes were `lane_gap` apart. Sides are chosen by these.
   taken: List<Extent?>,  // The heights that are in use in each column.
-  levels: List<List<Int>>,
+  levels: List<List<Int?>>,
 }
 
 fn Pile.new(tracks: [Track], column_count: Size) -> Pile {
+  claim identical(result.tracks, tracks) and result.is_sound()
+
   widths = tracks.map(track => track.width)
   Pile {
     homes: centers(widths.map(width => lane_height(width))),
     places: centers(widths.map(width => width + lane_gap)),
-    widths,
+    tracks,
     taken: List<Extent?>.filled(column_count, none),
-    levels: tracks.map(track => List.filled(track.runs.size, 0)),
+    levels: tracks.map(track => List<Int?>.filled(track.runs.size, none)),
   }
 }
 
@@ -183,8 +247,14 @@ fn lane_height(width: Int) -> Int { width + max(lane_gap, width / 6) }
 
 // The center lines of lanes of these heights, side by side from 0 down.
 fn centers(heights: [Int]) -> List<Int> {
+  claim result.size == heights.size
+  claim every at, center in result { center == heights[..at].sum() + heights[at] / 2 }
+
   var found = List<Int>(), top = 0
-  for height in heights {
+  for at, height in heights {
+    invariant found.size == at and top == heights[..at].sum()
+    invariant every i, center in found { center == heights[..i].sum() + heights[i] / 2 }
+
     found.push(top + height / 2)
     top += height
   }
@@ -194,7 +264,7 @@ fn centers(heights: [Int]) -> List<Int> {
 
 // How busy the block is, with thick strands counting for more.
 fn Pile.traffic(self, block: Block) -> Int {
-  block.lanes.sum(lane => @widths[lane.track] + lane_gap)
+  block.lanes.sum(lane => @tracks[lane.track].width + lane_gap)
 }
 
 fn Pile.middle(self, block: Block) -> Int {
@@ -203,24 +273,77 @@ fn Pile.middle(self, block: Block) -> Int {
 
 // Puts the block as near home as it can be on that side of the pile, with some room above and below
 // its lanes, and returns all that it takes up.
-fn Pile.add(edit self, block: Block, side: Side, room_above: Int, room_below: Int) -> Extent {
-  heights = block.lanes.map(lane => lane_height(@widths[lane.track]))
-  offsets = centers(heights).map(center => room_above + center)
-  height = room_above + heights.sum() + room_below
+fn Pile.add(edit self, block: Block, side: Side, room_above: Size, room_below: Size) -> Extent {
+  proved require @is_sound() and block.spans(@tracks)
+  claim identical(@tracks, old @tracks) and @is_sound()
 
-  var top = @straightest_top(block, offsets)
-  for column in block.span.start..block.span.end {
-    taken = @taken[column] else continue
-    top = if side is :above { min(top, taken.top - height) } else { max(top, taken.bottom) }
+  heights = block.lanes.map(lane => lane_height(@tracks[lane.track].width))
+  offsets = centers(heights).map(center => room_above + center)
+  wished = @straightest_top(block, offsets)
+  prove heights.sum() >= 0
+  room = reserve(edit @taken, block.span, side, wished, room_above + heights.sum() + room_below)
+  prove are_within(@tracks, @levels, @taken)
+  prove is_free(@tracks, @levels, block.span, room.top, room.bottom)
+  for at, lane in block.lanes {
+    invariant has_each_run(@tracks, @levels)
+    invariant are_within(@tracks, @levels, @taken)
+    invariant are_apart(@tracks, @levels)
+    invariant is_free(
+      @tracks,
+      @levels,
+      block.span,
+      room.top + room_above + heights[..at].sum(),
+      room.bottom,
+    )
+
+    prove 0 <= heights[..at].sum()
+    prove heights[..at + 1].sum() == heights[..at].sum() + heights[at]
+    prove heights[..at + 1].sum() <= heights.sum()
+    @levels[lane.track][lane.run] = room.top + offsets[at]
+  }
+
+  room
+}
+
+// Takes room in the span's columns, with its top as near to `wished` as it can be on that side of
+// what's taken already.
+fn reserve(edit taken: [Extent?], span: Span, side: Side, wished: Int, height: Size) -> Extent {
+  claim result.bottom == result.top + height
+  claim 0 <= span.start and span.end <= taken.size
+  claim every column in span.start..span.end {
+    taken[column] is some(now) and now.top <= result.top and result.bottom <= now.bottom
+  }
+
+  claim every column in 0..taken.size {
+    if (old taken)[column] is some(before) {
+      taken[column] is some(now) and now.top <= before.top and before.bottom <= now.bottom
+    }
+  }
+
+  claim every column in span.start..span.end {
+    if (old taken)[column] is some(before) {
+      result.bottom <= before.top or before.bottom <= result.top
+    }
+  }
+
+  var top = wished
+  for column in span.start..span.end {
+    invariant every done in span.start..column {
+      if taken[done] is some(used) {
+        if side is :above { top + height <= used.top } else { used.bottom <= top }
+      }
+    }
+
+    used = taken[column] else continue
+    top = if side is :above { min(top, used.top - height) } else { max(top, used.bottom) }
   }
 
   room = Extent { top, bottom: top + height }
-  for edit taken in @taken[block.span.start..block.span.end] {
-    before = taken else room
-    taken = Extent { top: min(before.top, room.top), bottom: max(before.bottom, room.bottom) }
+  for edit used in taken[span.start..span.end] {
+    before = used else room
+    used = Extent { top: min(before.top, room.top), bottom: max(before.bottom, room.bottom) }
   }
 
-  for at, lane in block.lanes { @levels[lane.track][lane.run] = top + offsets[at] }
   room
 }
 
@@ -231,7 +354,7 @@ fn Pile.straightest_top(self, block: Block, offsets: [Int]) -> Int {
   var wishes = List<Wish>()
   for at, lane in block.lanes {
     if lane.is_home or not has_home {
-      wishes.push(Wish { top: @homes[lane.track] - offsets[at], weight: @widths[lane.track] })
+      wishes.push(Wish { top: @homes[lane.track] - offsets[at], weight: @tracks[lane.track].width })
     }
   }
 

@@ -62,6 +62,9 @@ pub fn make(described: Panel) -> Plan {
     }
   }
 
+  // No run is in another's way.
+  claim lanes.lanes_are_apart(result.tracks, result.heights.levels)
+
   gathered = strands.gather(described.varieties)
   is_flipped = strands.flips(described.segment_names.size, described.varieties)
   assigned = columns.assign(order.find(gathered, is_flipped), gathered)
