@@ -33,7 +33,7 @@ type Lane {
 }
 
 // The lanes through one segment, or detours that go the same way around the same columns.
-type Block { span: Span, lanes: List<Lane> = [] }
+type Block { span: Span, through: Segment? = none, lanes: List<Lane> = [] }
 
 // A detour is part of a loop if it leads to or from a repeat or a reversal. Otherwise it's a skip.
 type Detours { block: Block, is_loop: Bool }
@@ -49,15 +49,21 @@ fn Spine.side_for(self, height: Int) -> Side {
 pub fn stack(tracks: [Track], columns: [Int], column_count: Size) -> Heights {
   proved require are_in_place(tracks, columns)
   claim lanes_are_apart(tracks, result.levels)
+  claim lanes_only_meet_their_boxes(tracks, columns, result)
+  claim boxes_are_apart(columns, result.boxes)
 
   var pile = Pile.new(tracks, column_count)
-  var boxes = List.filled(columns.size, Extent { top: 0, bottom: 0 })
+  var boxes = List<Extent?>.filled(columns.size, none)
 
   // The busiest segment in a column goes first, and the others keep to their side of its middle.
   var spine = Map<Int, Spine>()
   blocks = segment_blocks(tracks, columns)
-  for segment in List.filled_by(blocks.size, at => at).sorted_by(at => -pile.traffic(blocks[at])) {
-    invariant identical(pile.tracks, tracks) and pile.is_sound()
+  segments = List.filled_by(blocks.size, at => at)
+  busiest_first = segments.sorted_by(at => -pile.traffic(blocks[at]))
+  prove busiest_first.all_distinct(segment => segment)
+  for placed, segment in busiest_first {
+    invariant identical(pile.tracks, tracks) and pile.is_sound() and pile.suits(columns, boxes)
+    invariant every later in placed..busiest_first.size { boxes[busiest_first[later]] is none }
 
     block = blocks[segment]
     middle = pile.middle(block)
@@ -67,18 +73,23 @@ pub fn stack(tracks: [Track], columns: [Int], column_count: Size) -> Heights {
     boxes[segment] = Extent { top: room.top + box_margin, bottom: room.bottom - box_margin }
   }
 
+  placed_boxes = boxes.map(box => box else panic("every segment has a box"))
+
   // Short detours go first, so that they nest inside the long ones.
   detours = detour_blocks(tracks, blocks)
   for group in detours.sorted_by(it => (it.block.span.end - it.block.span.start, it.is_loop)) {
-    invariant identical(pile.tracks, tracks) and pile.is_sound()
+    invariant identical(pile.tracks, tracks) and pile.is_sound() and pile.suits(columns, boxes)
+    invariant every box in boxes { box is not none }
 
     sides = pile.choose_sides(group, spine[group.block.span.start])
     for side in Side.all {
-      invariant identical(pile.tracks, tracks) and pile.is_sound()
+      invariant identical(pile.tracks, tracks) and pile.is_sound() and pile.suits(columns, boxes)
 
       var block = Block { span: group.block.span }
       for at, lane in group.block.lanes {
-        invariant block.span == group.block.span and block.holds(tracks, none)
+        invariant block.span == group.block.span
+          and block.through is none
+          and block.is_true_to(tracks)
 
         if sides[at] == side { block.lanes.push(lane) }
       }
@@ -94,7 +105,7 @@ pub fn stack(tracks: [Track], columns: [Int], column_count: Size) -> Heights {
   }
 
   levels = pile.levels.map(track => track.map(level => level else panic("every run has a lane")))
-  Heights { levels, boxes }
+  Heights { levels, boxes: placed_boxes }
 }
 
 // The least white space between two things that mustn't touch.
@@ -111,6 +122,41 @@ pub spec fn lanes_are_apart(tracks: [Track], levels: [List<Int>]) -> Bool {
               >= track.width / 2 + clearance + other_track.width / 2
           }
         }
+      }
+    }
+  }
+}
+
+// Whether each run is wholly inside the box that it goes through, below the segment's name, and is
+// clear of every other box in the columns that it crosses.
+pub spec fn lanes_only_meet_their_boxes(tracks: [Track], columns: [Int], heights: Heights) -> Bool {
+  has_each_run(tracks, heights.levels)
+    and heights.boxes.size == columns.size
+    and every t, track in tracks {
+      every r, run in track.runs {
+        every segment, box in heights.boxes {
+          if run.columns().start <= columns[segment] < run.columns().end {
+            suits_box(track, heights.levels[t][r], box, run.through == segment)
+          }
+        }
+      }
+    }
+}
+
+spec fn suits_box(track: Track, level: Int, box: Extent, goes_through: Bool) -> Bool {
+  (top, bottom) = (level - track.width / 2, level + track.width / 2)
+  if goes_through {
+    box.top + box_header < top and bottom < box.bottom
+  } else {
+    bottom + clearance <= box.top or box.bottom + clearance <= top
+  }
+}
+
+pub spec fn boxes_are_apart(columns: [Int], boxes: [Extent]) -> Bool {
+  boxes.size == columns.size and every a, box in boxes {
+    every b, other in boxes {
+      if a != b and columns[a] == columns[b] {
+        box.bottom + clearance <= other.top or other.bottom + clearance <= box.top
       }
     }
   }
@@ -149,7 +195,10 @@ fn segment_blocks(tracks: [Track], columns: [Int]) -> List<Block> {
   proved require are_in_place(tracks, columns)
   claim are_by_segment(result, tracks, columns)
 
-  var blocks = columns.map(column => Block { span: Span { start: column, end: column + 1 } })
+  var blocks = List.filled_by(columns.size, segment => {
+    Block { span: Span { start: columns[segment], end: columns[segment] + 1 }, through: segment }
+  })
+
   for index, track in tracks {
     invariant are_by_segment(blocks, tracks, columns)
 
@@ -177,7 +226,9 @@ fn segment_blocks(tracks: [Track], columns: [Int]) -> List<Block> {
 }
 
 fn detour_blocks(tracks: [Track], boxes: [Block]) -> List<Detours> {
-  claim every group in result { group.block.holds(tracks, none) }
+  claim every group in result {
+    group.block.through is none and group.block.is_true_to(tracks)
+  }
 
   var is_home = tracks.map(track => List.filled(track.runs.size, false))
   for box in boxes {
@@ -187,12 +238,12 @@ fn detour_blocks(tracks: [Track], boxes: [Block]) -> List<Detours> {
   var groups = Map<(Span, Bool), Detours>()
   for index, track in tracks {
     invariant every key, group in groups {
-      group.block.span == key.0 and group.block.holds(tracks, none)
+      group.block.span == key.0 and group.block.through is none and group.block.is_true_to(tracks)
     }
 
     for at, run in track.runs {
       invariant every key, group in groups {
-        group.block.span == key.0 and group.block.holds(tracks, none)
+        group.block.span == key.0 and group.block.through is none and group.block.is_true_to(tracks)
       }
 
       if run.through is not none { continue }
@@ -274,8 +325,18 @@ fn Pile.middle(self, block: Block) -> Int {
 // Puts the block as near home as it can be on that side of the pile, with some room above and below
 // its lanes, and returns all that it takes up.
 fn Pile.add(edit self, block: Block, side: Side, room_above: Size, room_below: Size) -> Extent {
-  proved require @is_sound() and block.spans(@tracks)
+  proved require @is_sound() and block.is_true_to(@tracks)
   claim identical(@tracks, old @tracks) and @is_sound()
+  claim is_reserved(result, block.span, old @taken, @taken)
+  claim result.top + room_above + room_below <= result.bottom
+  claim only_adds(
+    @tracks,
+    block,
+    old @levels,
+    @levels,
+    result.top + room_above,
+    result.bottom - room_below,
+  )
 
   heights = block.lanes.map(lane => lane_height(@tracks[lane.track].width))
   offsets = centers(heights).map(center => room_above + center)
@@ -288,6 +349,14 @@ fn Pile.add(edit self, block: Block, side: Side, room_above: Size, room_below: S
     invariant has_each_run(@tracks, @levels)
     invariant are_within(@tracks, @levels, @taken)
     invariant are_apart(@tracks, @levels)
+    invariant only_adds(
+      @tracks,
+      block,
+      old @levels,
+      @levels,
+      room.top + room_above,
+      room.bottom - room_below,
+    )
     invariant is_free(
       @tracks,
       @levels,
@@ -309,22 +378,7 @@ fn Pile.add(edit self, block: Block, side: Side, room_above: Size, room_below: S
 // what's taken already.
 fn reserve(edit taken: [Extent?], span: Span, side: Side, wished: Int, height: Size) -> Extent {
   claim result.bottom == result.top + height
-  claim 0 <= span.start and span.end <= taken.size
-  claim every column in span.start..span.end {
-    taken[column] is some(now) and now.top <= result.top and result.bottom <= now.bottom
-  }
-
-  claim every column in 0..taken.size {
-    if (old taken)[column] is some(before) {
-      taken[column] is some(now) and now.top <= before.top and before.bottom <= now.bottom
-    }
-  }
-
-  claim every column in span.start..span.end {
-    if (old taken)[column] is some(before) {
-      result.bottom <= before.top or before.bottom <= result.top
-    }
-  }
+  claim is_reserved(result, span, old taken, taken)
 
   var top = wished
   for column in span.start..span.end {

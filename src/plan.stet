@@ -62,8 +62,10 @@ pub fn make(described: Panel) -> Plan {
     }
   }
 
-  // No run is in another's way.
+  // No run is in another's way, or touches a segment that it skips.
   claim lanes.lanes_are_apart(result.tracks, result.heights.levels)
+  claim lanes.lanes_only_meet_their_boxes(result.tracks, result.columns, result.heights)
+  claim lanes.boxes_are_apart(result.columns, result.heights.boxes)
 
   gathered = strands.gather(described.varieties)
   is_flipped = strands.flips(described.segment_names.size, described.varieties)
