@@ -1,101 +1,9 @@
-// These tests read the SVG as a person would, from its shapes and its text alone.
+// These tests look at the finished SVG, and know nothing of the plan behind it.
+import ./collisions { overlaps, pinches }
+import ./reader { after, attribute, between, follow, lines, number, panes }
 import ./samples { Lists }
 
-data Area { left: Int, right: Int, top: Int, bottom: Int }
-data Pane { name: Text, area: Area, points_left: Bool }
-
-// One command of a strand's path.
-data Piece { command: u8, from_x: Int, from_y: Int, to_x: Int, to_y: Int, numbers: List<Int> }
-data Line { names: Text, width: Int, pieces: List<Piece> }
-
 fn svg_of(text: Str) -> Text { draw(panel.parse(text), "Title").xml() }
-
-fn after(text: Str, marker: Str) -> Str { text.cut_text(marker).1 else panic("no {marker}") }
-fn between(text: Str, start: Str, end: Str) -> Str { after(text, start).cut_text(end).0 }
-fn number(text: Str) -> Int { text.to_int() else panic("'{text}' isn't a number") }
-fn attribute(text: Str, name: Str) -> Int { number(between(text, " {name}=\"", "\"")) }
-
-fn groups(svg: Str, class: Str) -> List<Text> {
-  svg.split_text("<g class=\"{class}")[1..].map(group => "{group.cut_text("</g>").0}")
-}
-
-fn panes(svg: Str) -> List<Pane> {
-  groups(svg, "segment").map(group => {
-    (left, top) = (attribute(group, "x"), attribute(group, "y"))
-    (right, bottom) = (left + attribute(group, "width"), top + attribute(group, "height"))
-    Pane {
-      name: between(after(group, "<text"), ">", "<"),
-      area: Area { left, right, top, bottom },
-      points_left: between(group, "class=\"forward\" d=\"", "\"").contains(" l-"),
-    }
-  })
-}
-
-fn lines(svg: Str) -> List<Line> {
-  groups(svg, "strand").map(group => Line {
-    names: between(group, "<title>", ":"),
-    width: attribute(after(group, "class=\"line\""), "stroke-width"),
-    pieces: pieces(between(group, "class=\"line\" d=\"", "\"")),
-  })
-}
-
-fn pieces(path: Str) -> List<Piece> {
-  var found = List<Piece>(), x = 0, y = 0
-  var spaced = "{path}"
-  for letter in ["H", "V", "C", "A"] { spaced = spaced.replace(" {letter}", ";{letter}") }
-  for text in spaced.split(';') {
-    numbers = text[1..].words().map(word => number(word))
-    (to_x, to_y) = match text[0] {
-      'H' => (numbers[0], y)
-      'V' => (x, numbers[0])
-      else => (numbers[numbers.size - 2], numbers[numbers.size - 1])
-    }
-
-    if text[0] != 'M' {
-      found.push(Piece { command: text[0], from_x: x, from_y: y, to_x, to_y, numbers })
-    }
-
-    x = to_x
-    y = to_y
-  }
-
-  found
-}
-
-// The rectangle around the piece's paint. A curve is level where it faces a box, so its paint ends
-// square there.
-fn Piece.area(self, width: Int) -> Area {
-  reach_x = if @command == 'V' { width / 2 } else { 0 }
-  reach_y = if @command == 'V' { 0 } else { width / 2 }
-  Area {
-    left: min(@from_x, @to_x) - reach_x,
-    right: max(@from_x, @to_x) + reach_x,
-    top: min(@from_y, @to_y) - reach_y,
-    bottom: max(@from_y, @to_y) + reach_y,
-  }
-}
-
-fn Area.meets(self, other: Area) -> Bool {
-  max(@left, other.left) < min(@right, other.right)
-    and max(@top, other.top) < min(@bottom, other.bottom)
-}
-
-// Lists every box that the line touches, and expects that it goes right through each.
-fn follow(line: Line, boxes: [Pane]) -> Text {
-  var words = List<Text>()
-  for piece in line.pieces {
-    area = piece.area(line.width)
-    travels_left = piece.to_x < piece.from_x
-    met = boxes.filter(box => box.area.meets(area))
-    for box in met.sorted_by(box => if travels_left { -box.area.left } else { box.area.left }) {
-      expect piece.command == 'H' and area.left < box.area.left and box.area.right < area.right
-      expect box.area.top < area.top and area.bottom < box.area.bottom
-      words.push(if travels_left == box.points_left { box.name } else { "{box.name}-" })
-    }
-  }
-
-  words.join(" ")
-}
 
 test "following a variety's strand gives back its list" (lists: Lists) {
   svg = svg_of(samples.file(lists))
@@ -121,28 +29,6 @@ test "a box is flipped exactly when most passes run backward" (lists: Lists) {
     passes = lists.flat_map(words => words.filter(word => word.letter.name == box.name))
     expect box.points_left == (2 * passes.count(word => word.is_backward) > passes.size)
   }
-}
-
-// The pairs of straight pieces that lie the same way, and whose paint overlaps.
-fn overlaps(drawn: [Line]) -> List<(Area, Area)> {
-  var found = List<(Area, Area)>()
-  for command in [u8('H'), 'V'] {
-    areas = drawn.flat_map(line => {
-      line.pieces.filter(piece => piece.command == command).map(piece => piece.area(line.width))
-    })
-
-    var in_reach = List<Area>()
-    for area in areas.sorted_by(area => area.left) {
-      in_reach.retain(other => area.left < other.right)
-      for other in in_reach {
-        if other.meets(area) { found.push((other, area)) }
-      }
-
-      in_reach.push(area)
-    }
-  }
-
-  found
 }
 
 test "no strand runs along another, or along itself" (lists: Lists) {
@@ -181,64 +67,6 @@ test "keeping strands apart adds at most 5% to the size of a crowded map" {
 
 test "every strand can be followed through a crowded panel of related varieties" (seed: u64) {
   expect_readable(samples.family(seed))
-}
-
-data Spot { x: F64, y: F64 }
-
-// An S-curve, with spots along its center line from left to right.
-data Bend { area: Area, width: Int, spots: List<Spot> }
-
-const spot_count = 25
-
-fn Piece.bend(self, width: Int) -> Bend {
-  controls = [@from_x, @from_y] + @numbers
-  spots = List.filled_by(spot_count, at => {
-    t = F64(at) / F64(spot_count - 1)
-    weights = [(1.0 - t).powi(3), 3.0 * t * (1.0 - t).powi(2), 3.0 * t * t * (1.0 - t), t.powi(3)]
-    blend = [0, 1].map(axis => [0, 1, 2, 3].sum(n => weights[n] * F64(controls[2 * n + axis])))
-    Spot { x: blend[0], y: blend[1] }
-  })
-
-  Bend { area: @area(width), width, spots: spots.sorted_by(spot => spot.x) }
-}
-
-fn Bend.crosses(self, other: Bend) -> Bool {
-  last = spot_count - 1
-  (@spots[0].y < other.spots[0].y) != (@spots[last].y < other.spots[last].y)
-}
-
-fn Bend.touches(self, other: Bend) -> Bool {
-  reach = F64(@width + other.width) / 2.0
-  for at in 1..spot_count {
-    if other.spots.any(spot => spot.distance(@spots[at - 1], @spots[at]) < reach) { return true }
-  }
-
-  false
-}
-
-// How far the spot is from the straight piece between two others.
-fn Spot.distance(self, from: Spot, to: Spot) -> F64 {
-  (dx, dy) = (to.x - from.x, to.y - from.y)
-  along = (((@x - from.x) * dx + (@y - from.y) * dy) / (dx * dx + dy * dy)).clamp(0.0, 1.0)
-  (from.x + along * dx - @x).hypot(from.y + along * dy - @y)
-}
-
-// The pairs of bends whose paint overlaps, although neither crosses the other.
-fn pinches(drawn: [Line]) -> List<(Area, Area)> {
-  bends = drawn.flat_map(line => {
-    line.pieces.filter(piece => piece.command == 'C').map(piece => piece.bend(line.width))
-  })
-
-  var found = List<(Area, Area)>()
-  for at, bend in bends {
-    for other in bends[..at] {
-      if bend.area.meets(other.area) and not bend.crosses(other) and bend.touches(other) {
-        found.push((other.area, bend.area))
-      }
-    }
-  }
-
-  found
 }
 
 test "a thin strand stays clear of a very thick one that bends beside it" {
