@@ -1,5 +1,5 @@
 // Finds the places in a map where paint meets that shouldn't.
-import ./reader { Area, Line, Piece }
+import ./reader { Area, Line, Pane, Piece }
 
 // The pairs of straight pieces that lie the same way, and whose paint overlaps.
 pub fn overlaps(drawn: [Line]) -> List<(Area, Area)> {
@@ -21,6 +21,22 @@ pub fn overlaps(drawn: [Line]) -> List<(Area, Area)> {
   }
 
   found
+}
+
+// The dots, arrowheads and labels that meet a box, another of their kind or a strand. A dot or an
+// arrowhead may meet the piece that it's on.
+pub fn covered_tips(drawn: [Line], boxes: [Pane]) -> List<Area> {
+  var others = boxes.map(box => box.area)
+  for line in drawn {
+    others.extend(line.tips)
+    others.extend(line.pieces.map(piece => piece.area(line.width)))
+  }
+
+  // Each meets itself.
+  drawn.flat_map(line => {
+    ends = [line.pieces[0].area(line.width), line.pieces[line.pieces.size - 1].area(line.width)]
+    line.tips.filter(tip => others.count(other => other.meets(tip) and not ends.has(other)) > 1)
+  })
 }
 
 data Spot { x: F64, y: F64 }

@@ -1,5 +1,5 @@
 // These tests look at the finished SVG, and know nothing of the plan behind it.
-import ./collisions { overlaps, pinches }
+import ./collisions { covered_tips, overlaps, pinches }
 import ./reader { after, attribute, between, follow, lines, number, panes }
 import ./samples { Lists }
 
@@ -8,7 +8,7 @@ fn svg_of(text: Str) -> Text { draw(panel.parse(text), "Title").xml() }
 test "following a variety's strand gives back its list" (lists: Lists) {
   svg = svg_of(samples.file(lists))
   for index, words in lists {
-    own = lines(svg).filter(line => line.names.split_text(", ").has("v{index}"))
+    own = lines(svg).filter(line => line.names.has("v{index}"))
     expect own.size == 1
     expect follow(own[0], panes(svg)) == samples.spell(words)
   }
@@ -21,7 +21,7 @@ test "there's one strand for each list, and it's thick only if it's shared" (
   doubled = (lists + lists.first_items(copies % 4))
   drawn = lines(svg_of(samples.file(doubled)))
   expect drawn.size == Set.of(lists.map(words => samples.spell(words))).size
-  for line in drawn { expect (line.width > 8) == line.names.contains(",") }
+  for line in drawn { expect (line.width > 8) == (line.names.size > 1) }
 }
 
 test "a box is flipped exactly when most passes run backward" (lists: Lists) {
@@ -35,15 +35,28 @@ test "no strand runs along another, or along itself" (lists: Lists) {
   expect overlaps(lines(svg_of(samples.file(lists)))) == []
 }
 
-// Expects that each variety's strand gives back its line of the file, and runs along no strand.
+test "nothing covers a strand's dot, arrowhead or names" (lists: Lists) {
+  svg = svg_of(samples.file(lists))
+  expect covered_tips(lines(svg), panes(svg)) == []
+}
+
+test "pointing at a strand shows its names and its list" (lists: Lists) {
+  svg = svg_of(samples.file(lists))
+  expect svg.split_text("<title>")[1..].map(rest => "{rest.cut('<').0}")
+    == lines(svg).map(line => "{line.names.join(", ")}: {follow(line, panes(svg))}")
+}
+
+// Expects that each variety's strand has clear tips, gives back its line of the file, and runs
+// along no strand.
 fn expect_readable(file: Str) {
   svg = svg_of(file)
   (drawn, boxes) = (lines(svg), panes(svg))
   expect overlaps(drawn) == []
+  expect covered_tips(drawn, boxes) == []
 
   read_back = drawn.flat_map(line => {
     list = follow(line, boxes)
-    line.names.split_text(", ").map(name => "{name}: {list}")
+    line.names.map(name => "{name}: {list}")
   })
 
   expect read_back.sorted().join("\n") == file.lines().sorted().join("\n")
@@ -90,7 +103,8 @@ test "everything is on the page" (lists: Lists) {
   (before_map, map) = (svg.cut_text("<g class=\"map\"").0, after(svg, "<g class=\"map\""))
   section = translation(before_map.split_text("<g ").last() else panic("the map is in a section"))
   shift = [section[0] + translation(map)[0], section[1] + translation(map)[1]]
-  painted = lines(svg).flat_map(line => line.pieces.map(piece => piece.area(line.width)))
+  painted =
+    lines(svg).flat_map(line => line.tips + line.pieces.map(piece => piece.area(line.width)))
   for area in painted + panes(svg).map(box => box.area) {
     expect 0 < area.left + shift[0] and area.right + shift[0] < attribute(svg, "width")
     expect 0 < area.top + shift[1] and area.bottom + shift[1] < attribute(svg, "height")
