@@ -9,10 +9,17 @@ pub data Pane { name: Text, area: Area, points_left: Bool }
 pub data Piece { command: u8, from_x: Int, from_y: Int, to_x: Int, to_y: Int, numbers: List<Int> }
 
 // A strand. Its pieces go from its dot to its arrowhead, and `tips` has those two and their labels.
-pub data Line { names: List<Text>, color: Text, width: Int, pieces: List<Piece>, tips: List<Area> }
+pub data Line {
+  names: List<Text>,
+  color: Text,
+  width: Int,
+  pieces: List<Piece>,
+  tips: List<Area>,
+  arrows: List<Arrow>,
+}
 
 // An arrowhead, or an open arrow.
-data Arrow { area: Area, points_left: Bool }
+pub data Arrow { area: Area, points_left: Bool }
 
 pub fn after(text: Str, marker: Str) -> Str { text.cut_text(marker).1 else panic("no {marker}") }
 pub fn between(text: Str, start: Str, end: Str) -> Str { after(text, start).cut_text(end).0 }
@@ -80,8 +87,46 @@ fn read_line(group: Str, svg: Str) -> Line {
   expect labels.any(label => label.is_beyond(dot, not first.travels_left()))
   expect labels.any(label => label.is_beyond(head.area, last.travels_left()))
 
-  names = full_names(words_of(a), color, svg)
-  Line { names, color, width, pieces: drawn, tips: [dot, head.area, labels[0], labels[1]] }
+  expect_no_forks(group, drawn)
+  Line {
+    names: full_names(words_of(a), color, svg),
+    color,
+    width,
+    pieces: drawn,
+    tips: [dot, head.area, labels[0], labels[1]],
+    arrows: small_arrows(group, drawn, width),
+  }
+}
+
+// The paths in a strand's group that are stroked, each with whether it's thinner than any strand.
+fn strokes(group: Str) -> List<(Text, Bool)> {
+  tags = group.split_text("<path")[1..].map(tag => tag.cut('>').0)
+  tags.filter(tag => tag.contains(" stroke=")).map(tag => {
+    (quoted(tag, "d"), quoted(tag, "stroke-width").to_float() is some(width) and width < 8.0)
+  })
+}
+
+// The white casing and the bridges only go over the line again.
+fn expect_no_forks(group: Str, drawn: [Piece]) {
+  (known, levels) = (Set.of(drawn), drawn.filter(piece => piece.command == 'H'))
+  for (path, _) in strokes(group).filter(((_, is_thin)) => not is_thin) {
+    for piece in pieces(path).filter(piece => not known.has(piece)) {
+      expect piece.from_y == piece.to_y and levels.any(level => level.area(0).holds(piece.area(0)))
+    }
+  }
+}
+
+// Each is on a level piece of the line, and points the way that the line goes there.
+fn small_arrows(group: Str, drawn: [Piece], width: Int) -> List<Arrow> {
+  [(path, _)] = strokes(group).filter(((_, is_thin)) => is_thin) else panic("a strand has arrows")
+  found = path.split('M').list()[1..].map(part => arrow("M{part.trim()}"))
+  levels = drawn.filter(piece => piece.command == 'H')
+  for small in found {
+    under = levels.filter(piece => piece.area(width).holds(small.area))
+    expect under.map(piece => piece.travels_left()) == [small.points_left]
+  }
+
+  found
 }
 
 // A label such as "Morex and 2 more" is looked up in the key, by its strand's color.
@@ -179,7 +224,8 @@ fn Area.is_beyond(self, other: Area, is_left: Bool) -> Bool {
   0 <= gap <= 10 and (@top + @bottom - other.top - other.bottom).abs() <= 4
 }
 
-// Lists every box that the line touches, and expects that it goes right through each.
+// Lists every box that the line touches, and expects that it goes right through each. It has
+// one arrow there, or three if it travels left.
 pub fn follow(line: Line, boxes: [Pane]) -> Text {
   var words = List<Text>()
   for piece in line.pieces {
@@ -189,6 +235,8 @@ pub fn follow(line: Line, boxes: [Pane]) -> Text {
     for box in met.sorted_by(box => if travels_left { -box.area.left } else { box.area.left }) {
       expect piece.command == 'H' and area.left < box.area.left and box.area.right < area.right
       expect box.area.top < area.top and area.bottom < box.area.bottom
+      arrows = line.arrows.count(small => area.holds(small.area) and box.area.holds(small.area))
+      expect arrows == if travels_left { 3 } else { 1 }
       words.push(if travels_left == box.points_left { box.name } else { "{box.name}-" })
     }
   }
