@@ -55,7 +55,7 @@ fn Fringe.width(self) -> Int { @turn_width + @label_width }
 // `column_widths` is by column, and `label_widths` is the room to leave at both tips of each track.
 pub fn spread(made: Plan, column_widths: [Int], label_widths: [Int]) -> Geometry {
   var fringes = List.filled(2 * made.column_count, Fringe {})
-  reaches = nest_turns(made, edit fringes)
+  fits = nest_turns(made, edit fringes)
   for index, track in made.tracks {
     for tip in [entry_fringe(track.runs[0]), exit_fringe(track.runs[track.runs.size - 1])] {
       fringes[tip].label_width = max(fringes[tip].label_width, label_widths[index])
@@ -77,7 +77,7 @@ pub fn spread(made: Plan, column_widths: [Int], label_widths: [Int]) -> Geometry
   }
 
   outlines = List.filled_by(made.tracks.size, index => {
-    outline(made.tracks[index].runs, made.heights.levels[index], reaches[index], fringes, bends)
+    outline(made.tracks[index].runs, made.heights.levels[index], fits[index], fringes, bends)
   })
 
   Geometry { width: x, columns, outlines }
@@ -145,37 +145,77 @@ fn find_bends(made: Plan) -> Map<Int, Bends> {
 }
 
 // The turnaround that leads into a track's run.
-type TurnRequest { track: Int, run: Int, top: Int, bottom: Int }
+type TurnRequest { track: Int, run: Int, width: Size, top: Int, bottom: Int }
 
-// Returns how far from its column the turnaround into each run of each track reaches, or 0 where
-// there is none, and widens the fringes to fit. Turnarounds that overlap are nested, the shortest
-// inside.
-fn nest_turns(made: Plan, edit fringes: [Fringe]) -> List<List<Int>> {
+// How far from its column a turnaround's upright is, and how round its corners are.
+type Fit { reach: Int = 0, radius: Int = 0 }
+
+// How far from the column its corners begin.
+fn Fit.lead(self) -> Int { @reach - @radius }
+
+// Returns the fit of the turnaround into each run of each track, if it has one, and widens the
+// fringes to hold them. Turnarounds that overlap are nested, the shortest inside.
+fn nest_turns(made: Plan, edit fringes: [Fringe]) -> List<List<Fit>> {
   var requests = List.filled(fringes.size, List<TurnRequest>())
   for index, track in made.tracks {
     for at in 1..track.runs.size {
       if track.runs[at].heading() == track.runs[at - 1].heading() { continue }
       (from, to) = (made.heights.levels[index][at - 1], made.heights.levels[index][at])
-      request = TurnRequest { track: index, run: at, top: min(from, to), bottom: max(from, to) }
+      request = TurnRequest {
+        track: index,
+        run: at,
+        width: track.width,
+        top: min(from, to),
+        bottom: max(from, to),
+      }
+
       requests[entry_fringe(track.runs[at])].push(request)
     }
   }
 
-  var reaches = made.tracks.map(track => List.filled(track.runs.size, 0))
+  var fits = made.tracks.map(track => List.filled(track.runs.size, Fit {}))
   for fringe, turns in requests {
     for cluster in overlapping(turns) {
-      var used = box_clearance
-      for turn in cluster.sorted_by(turn => turn.bottom - turn.top) {
-        width = made.tracks[turn.track].width
-        reaches[turn.track][turn.run] = used + width / 2
-        used += width + lanes.lane_gap
-      }
-
-      fringes[fringe].turn_width = max(fringes[fringe].turn_width, used + turn_clearance)
+      inside_out = cluster.sorted_by(turn => turn.bottom - turn.top)
+      (nested, width) = nest(inside_out)
+      for at, turn in inside_out { fits[turn.track][turn.run] = nested[at] }
+      fringes[fringe].turn_width = max(fringes[fringe].turn_width, width + turn_clearance)
     }
   }
 
-  reaches
+  fits
+}
+
+// Fits each turnaround around those before it, and returns the width that they take up.
+fn nest(turns: [TurnRequest]) -> (List<Fit>, Int) {
+  claim result.0.size == turns.size
+
+  // None touches the boxes, or reaches past the width.
+  claim every at, fit in result.0 {
+    0 < fit.lead()
+      and turns[at].width / 2 < fit.reach
+      and fit.reach + turns[at].width / 2 < result.1
+  }
+
+  // Their uprights are apart. An outer one doesn't start to turn before an inner one, which would
+  // cut across that one's corner.
+  claim every outer, fit in result.0 {
+    every inner, other in result.0[..outer] {
+      other.reach + turns[inner].width / 2 < fit.reach - turns[outer].width / 2
+        and other.lead() <= fit.lead()
+    }
+  }
+
+  var fits = List<Fit>(), used = box_clearance, lead = lead_out
+  for turn in turns {
+    reach = used + turn.width / 2
+    fit = Fit { reach, radius: min(min(reach - lead, max_radius), (turn.bottom - turn.top) / 2) }
+    fits.push(fit)
+    used += turn.width + lanes.lane_gap
+    lead = fit.lead()
+  }
+
+  (fits, used)
 }
 
 // Splits the turnarounds wherever there's a height that none of them spans.
@@ -193,7 +233,7 @@ fn overlapping(turns: [TurnRequest]) -> List<List<TurnRequest>> {
 fn outline(
   runs: [Run],
   levels: [Int],
-  reaches: [Int],
+  fits: [Fit],
   fringes: [Fringe],
   bends: Map<Int, Bends>,
 ) -> Outline {
@@ -209,8 +249,8 @@ fn outline(
     exit = fringes[exit_fringe(runs[at - 1])]
     from = levels[at - 1]
     if runs[at - 1].heading() != heading {
-      x = exit.out(heading.opposite, reaches[at])
-      radius = min(min(reaches[at] - lead_out, max_radius), (y - from).abs() / 2)
+      Fit { reach, radius } = fits[at]
+      x = exit.out(heading.opposite, reach)
       steps.push(:turn(Turn { x, from, to: y, radius, heading: heading.opposite }))
     } else if from != y {
       before = fringes[2 * run.from - 1]

@@ -82,6 +82,20 @@ test "every strand can be followed through a crowded panel of related varieties"
   expect_readable(samples.family(seed))
 }
 
+test "curves only touch if they cross" (lists: Lists) {
+  expect pinches(lines(svg_of(samples.file(lists)))) == []
+}
+
+test "a wide turnaround doesn't cut the corner of a tight one inside it" {
+  expect pinches(lines(svg_of("x: A A A- A A- A\ny: A A-"))) == []
+}
+
+test "deeply nested turnarounds only touch if they cross" (seed: u64) {
+  file = samples.tangle(seed)
+  expect pinches(lines(svg_of(file))) == []
+  expect_readable(file)
+}
+
 test "a thin strand stays clear of a very thick one that bends beside it" {
   file =
     samples.with_copies([(500, "A B C D"), (500, "A B C- D E"), (500, "C- E-"), (1, "A B C D E")])

@@ -88,6 +88,7 @@ fn read_line(group: Str, svg: Str) -> Line {
   expect labels.any(label => label.is_beyond(head.area, last.travels_left()))
 
   expect_no_forks(group, drawn)
+  expect_no_kinks(drawn)
   Line {
     names: full_names(words_of(a), color, svg),
     color,
@@ -113,6 +114,14 @@ fn expect_no_forks(group: Str, drawn: [Piece]) {
     for piece in pieces(path).filter(piece => not known.has(piece)) {
       expect piece.from_y == piece.to_y and levels.any(level => level.area(0).holds(piece.area(0)))
     }
+  }
+}
+
+// Each piece starts off the way that the one before it ends.
+fn expect_no_kinks(drawn: [Piece]) {
+  moving = drawn.filter(piece => piece.from_x != piece.to_x or piece.from_y != piece.to_y)
+  for at in 1..moving.size {
+    expect moving[at - 1].bearings().1 == moving[at].bearings().0
   }
 }
 
@@ -193,6 +202,29 @@ fn pieces(path: Str) -> List<Piece> {
 }
 
 fn Piece.travels_left(self) -> Bool { @to_x < @from_x }
+
+// The center of a quarter circle. Its fifth number says whether it goes clockwise.
+pub fn Piece.center(self) -> (Int, Int) {
+  (dx, dy) = (@to_x - @from_x, @to_y - @from_y)
+  expect @numbers[..4] == [dx.abs(), dy.abs(), 0, 0] and dx.abs() == dy.abs()
+  if (@numbers[4] == 1) == (dx * dy > 0) { (@from_x, @to_y) } else { (@to_x, @from_y) }
+}
+
+type Bearing = (Int, Int)
+
+// The signs of the changes in x and y, at its start and at its end.
+fn Piece.bearings(self) -> (Bearing, Bearing) {
+  (across, down) = ((@to_x - @from_x).sign(), (@to_y - @from_y).sign())
+  match @command {
+    'A' if @center() == (@from_x, @to_y) => ((across, 0), (0, down))
+    'A' => ((0, down), (across, 0))
+    'C' => (
+      ((@numbers[0] - @from_x).sign(), (@numbers[1] - @from_y).sign()),
+      ((@to_x - @numbers[2]).sign(), (@to_y - @numbers[3]).sign()),
+    )
+    else => ((across, down), (across, down))
+  }
+}
 
 // The rectangle around the piece's paint. A curve is level where it faces a box, so its paint ends
 // square there.

@@ -27,6 +27,18 @@ pub fn with_copies(groups: [(Int, Text)]) -> Text {
   text
 }
 
+// The file for a few lists that go back and forth through two segments, which nests their
+// turnarounds deeply. Most are on thin strands.
+pub fn tangle(seed: u64) -> Text {
+  var rng = random.new(seed), groups = List<(Int, Text)>()
+  for _ in 0..rng.between(2, 6) {
+    words = List.filled_by(rng.between(1, 8), _ => ["A", "A-", "B", "B-"][rng.below(4)])
+    groups.push(([1, 1, 1, 1, 2, 20][rng.below(6)], words.join(" ")))
+  }
+
+  with_copies(groups)
+}
+
 type Mutation = deletion | inversion | repeat | substitution | late_start | early_end
 
 // The file for a crowded panel of related varieties. That makes a tall map with short bends, which
