@@ -1,4 +1,7 @@
+import ./collisions
 import ./panel
+import ./reader { Line }
+import ./samples
 
 // Every column is 40 wide, and every label 30.
 fn spread_out(text: Str) -> Geometry {
@@ -41,6 +44,29 @@ test "a tall gap gets longer bends, so that two at its edge still cross" {
   expect bends.place(0, 400, 460) == (Point { x: 0, y: 400 }, Point { x: 155, y: 460 })
   expect bends.place(0, 460, 400) == (Point { x: 77, y: 460 }, Point { x: 232, y: 400 })
   expect bends.width() == 232
+}
+
+// The tightest fit is a sixth of a pixel, with 14 and 18 varieties and a rise of 97.
+test "two neighbors stay apart on a slope, whatever their thickness and its height" {
+  counts = [1, 2, 13, 14, 15, 18, 22, 100, 900]
+  file = samples.with_copies([(each(counts), "A B"), (each(counts), "A B C")])
+  level = plan.make(panel.parse(file))
+  for rise in [1, 9, 30, 60, 80, 97, 104, 125, 160, 300, 700, 2000] {
+    for sign in [1, -1] {
+      var made = copy level
+      for edit levels in made.heights.levels { levels[0] = levels[1] + sign * rise }
+      drawn = List.filled_by(2, index => Line {
+        pieces: reader.pieces(spread(made, [40, 40, 40], [30, 30]).outlines[index].path()),
+        width: made.tracks[index].width,
+        names: [],
+        color: "",
+        tips: [],
+        arrows: [],
+      })
+
+      expect collisions.pinches(drawn) == []
+    }
+  }
 }
 
 test "only a reversed pass gets three arrows" {

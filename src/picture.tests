@@ -46,12 +46,13 @@ test "pointing at a strand shows its names and its list" (lists: Lists) {
     == lines(svg).map(line => "{line.names.join(", ")}: {follow(line, panes(svg))}")
 }
 
-// Expects that each variety's strand has clear tips, gives back its line of the file, and runs
-// along no strand.
+// Expects that each variety's strand has clear tips, gives back its line of the file, and only
+// touches another where they cross.
 fn expect_readable(file: Str) {
   svg = svg_of(file)
   (drawn, boxes) = (lines(svg), panes(svg))
   expect overlaps(drawn) == []
+  expect pinches(drawn) == []
   expect covered_tips(drawn, boxes) == []
 
   read_back = drawn.flat_map(line => {
@@ -91,9 +92,7 @@ test "a wide turnaround doesn't cut the corner of a tight one inside it" {
 }
 
 test "deeply nested turnarounds only touch if they cross" (seed: u64) {
-  file = samples.tangle(seed)
-  expect pinches(lines(svg_of(file))) == []
-  expect_readable(file)
+  expect_readable(samples.tangle(seed))
 }
 
 test "a thin strand stays clear of a very thick one that bends beside it" {
@@ -103,9 +102,7 @@ test "a thin strand stays clear of a very thick one that bends beside it" {
 }
 
 test "strands of any thickness only touch on a bend if they cross" (seed: u64) {
-  file = samples.lopsided_family(seed)
-  expect pinches(lines(svg_of(file))) == []
-  expect_readable(file)
+  expect_readable(samples.lopsided_family(seed))
 }
 
 fn translation(tag: Str) -> List<Int> {

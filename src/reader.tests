@@ -172,7 +172,7 @@ fn arrow(path: Str) -> Arrow {
 }
 
 // Fractions of a pixel are dropped.
-fn pieces(path: Str) -> List<Piece> {
+pub fn pieces(path: Str) -> List<Piece> {
   var found = List<Piece>(), x = 0, y = 0
   var spaced = path.trim_suffix(" z").replace(" ", ",")
   for letter in ["H", "V", "C", "A", "h", "v", "l"] {
