@@ -1,14 +1,19 @@
 #!/usr/bin/env python3
-"""Draws large panels with the built program, follows every strand through the parsed SVG, and checks
-that none runs along another."""
+"""Draws large panels with the built program, follows every strand through the parsed SVG from its dot
+to its arrowhead, and checks that none grazes a box or runs along another."""
 import bisect
 import os
 import random
 import re
 import subprocess
+from collections import namedtuple
 import xml.etree.ElementTree as ElementTree
 
 SVG = "{http://www.w3.org/2000/svg}"
+
+# One command of a path. `numbers` are as they were written.
+Piece = namedtuple("Piece", "command from_x from_y to_x to_y numbers")
+Line = namedtuple("Line", "width pieces")
 
 
 def mutated(passes, rng):
@@ -45,57 +50,112 @@ def shuffled(variety_count, segment_count, rng):
 
 
 def read_columns(root):
-    """Maps each column's left edge to its boxes."""
+    """Returns the left and right edges of the columns, and the boxes in each."""
     columns = {}
     for group in root.iter(SVG + "g"):
         if group.get("class", "").startswith("segment"):
-            rect = group.find(SVG + "rect")
-            top = int(rect.get("y"))
+            left, top, width, height = rectangle(group.find(SVG + "rect"))
             points_left = " l-" in group.find(SVG + "path").get("d")
-            box = (top, top + int(rect.get("height")), group.find(SVG + "text").text, points_left)
-            columns.setdefault(int(rect.get("x")), []).append(box)
-    return columns
+            box = (top, top + height, group.find(SVG + "text").text, points_left)
+            columns.setdefault((left, left + width), []).append(box)
+    spans = sorted(columns)
+    assert all(a[1] < b[0] for a, b in zip(spans, spans[1:])), "two columns overlap"
+    return [left for left, _ in spans], [right for _, right in spans], [columns[span] for span in spans]
 
 
-def straights(path):
-    """Yields each straight piece's command, where it lies across its way, and its start and end."""
-    x, y = 0, 0
-    for command, text in re.findall(r"([A-Z])([^A-Z]*)", path):
+def rectangle(rect):
+    return [int(rect.get(name)) for name in ["x", "y", "width", "height"]]
+
+
+def read_line(strand):
+    path = strand.find(SVG + "path[@class='line']")
+    pieces, x, y = [], 0, 0
+    for command, text in re.findall(r"([A-Z])([^A-Z]*)", path.get("d")):
         numbers = [int(word) for word in text.split()]
-        if command == "H":
-            yield command, y, x, numbers[0]
-            x = numbers[0]
-        elif command == "V":
-            yield command, x, y, numbers[0]
-            y = numbers[0]
-        else:
-            x, y = numbers[-2:]
+        to_x, to_y = (numbers[0], y) if command == "H" else (x, numbers[0]) if command == "V" else numbers[-2:]
+        if command != "M":
+            pieces.append(Piece(command, x, y, to_x, to_y, numbers))
+        x, y = to_x, to_y
+    return Line(int(path.get("stroke-width")), pieces)
 
 
-def follow(path, columns, edges):
+def read_key(root):
+    """Maps the first name of each entry in the key to the entry's color and names."""
+    entries = []
+    for row in root[-1]:
+        if row[0].tag != SVG + "text":
+            entries.append((row[0].get("stroke"), []))
+        entries[-1][1].extend(row[-1].text.replace(",", "").split())
+    return {names[0]: (color, names) for color, names in entries}
+
+
+def read_names(strand, line, key):
+    """Checks the dot, the arrowhead and the label beyond each, and returns the label's varieties."""
+    first, last = line.pieces[0], line.pieces[-1]
+    left, top, width, height = rectangle(strand.find(SVG + "rect[@class='start']"))
+    assert (left + width / 2, top + height / 2) == (first.from_x, first.from_y), "the dot isn't at the start"
+    head = strand.find(SVG + "path[@class='end']").get("d")
+    x, y, base, length, _ = map(int, re.findall(r"-?\d+", head))
+    assert abs(x - last.to_x) <= 1 and y + base / 2 == last.to_y, "the arrowhead isn't at the end"
+    assert length * (last.to_x - last.from_x) > 0, "the arrowhead points back"
+
+    labels = strand.findall(SVG + "text")
+    tips = [(first.from_x, first.from_y, first.from_x < first.to_x), (last.to_x, last.to_y, length < 0)]
+    for label, (x, y, is_left) in zip(labels, tips, strict=True):
+        assert 0 < (int(label.get("x")) - x) * (-1 if is_left else 1) <= 20, "a label isn't beyond its tip"
+        assert 0 < int(label.get("y")) - y <= 6 and (label.get("text-anchor") == "end") == is_left
+        assert label.text == labels[0].text, "the two labels differ"
+
+    name, _, rest = labels[0].text.partition(" and ")
+    if not rest:
+        return name.split(", ")
+    color, names = key[name]
+    assert color == strand.get("fill") and rest == f"{len(names) - 1} more", f"the key is wrong about {name}"
+    return names
+
+
+def check_arrows(strand, line):
+    """Walks along the line, and checks that each small arrow is on it and points its way."""
+    levels = (piece for piece in line.pieces if piece.command == "H")
+    piece = next(levels)
+    arrows = strand.findall(SVG + "path")[-2].get("d")
+    for arrow in arrows.split("M")[1:]:
+        x, top, across, down = map(int, arrow.replace("l", "").split()[:4])
+        while piece.from_y != top + down or (piece.from_x < x) == (piece.to_x < x):
+            piece = next(levels)
+        assert across * (piece.to_x - piece.from_x) > 0, f"the arrow at {x}, {top} points back"
+
+
+def follow(line, columns):
+    """Lists every box that the line's paint touches, and checks that it goes right through each."""
+    lefts, rights, stacks = columns
     passes = []
-    for command, y, start, end in straights(path):
-        if command == "H":
-            low, high = sorted([start, end])
-            crossed = edges[bisect.bisect(edges, low):bisect.bisect(edges, high)]
-            travels_left = end < start
-            for edge in reversed(crossed) if travels_left else crossed:
-                for top, bottom, name, points_left in columns[edge]:
-                    if top <= y <= bottom:
-                        passes.append((name, travels_left != points_left))
+    for piece in line.pieces:
+        reach_x, reach_y = (line.width // 2, 0) if piece.command == "V" else (0, line.width // 2)
+        left, right = min(piece.from_x, piece.to_x) - reach_x, max(piece.from_x, piece.to_x) + reach_x
+        top, bottom = min(piece.from_y, piece.to_y) - reach_y, max(piece.from_y, piece.to_y) + reach_y
+        met = range(bisect.bisect_left(rights, left), bisect.bisect_right(lefts, right))
+        travels_left = piece.to_x < piece.from_x
+        for column in reversed(met) if travels_left else met:
+            for box_top, box_bottom, name, points_left in stacks[column]:
+                if top <= box_bottom and box_top <= bottom:
+                    is_across = piece.command == "H" and left < lefts[column] and rights[column] < right
+                    assert is_across and box_top < top and bottom < box_bottom, f"{piece} grazes {name}"
+                    passes.append((name, travels_left != points_left))
     return passes
 
 
 def check_apart(lines):
     """Sweeps along each way, noting how far each row or column of pixels has been painted."""
-    pieces = sorted(
-        (min(start, end), max(start, end), command, across, int(line.get("stroke-width")) // 2)
-        for line in lines
-        for command, across, start, end in straights(line.get("d"))
-        if start != end
-    )
+    straights = []
+    for line in lines:
+        for command, from_x, from_y, to_x, to_y, _ in line.pieces:
+            start, end, across = (from_x, to_x, to_y) if command == "H" else (from_y, to_y, to_x)
+            if command in "HV" and start != end:
+                straights.append((min(start, end), max(start, end), command, across, line.width // 2))
+
     painted = {"H": {}, "V": {}}
-    for low, high, command, across, half in pieces:
+    for low, high, command, across, half in sorted(straights):
         for pixel in range(across - half, across + half):
             assert painted[command].get(pixel, low) <= low, f"two {command} pieces at {pixel} overlap from {low}"
             painted[command][pixel] = high
@@ -108,19 +168,21 @@ def check(lists):
     )
     run = subprocess.run([os.environ["PROGRAM"]], input=text.encode(), stdout=subprocess.PIPE, check=True)
     root = ElementTree.fromstring(run.stdout)
-    columns = read_columns(root)
-    edges = sorted(columns)
+    columns, key = read_columns(root), read_key(root)
 
     strands = [group for group in root.iter(SVG + "g") if group.get("class") == "strand"]
     assert len(strands) == len({tuple(passes) for passes in lists}), "expected a strand for each list"
 
-    lines = [strand.find(SVG + "path[@class='line']") for strand in strands]
+    lines = [read_line(strand) for strand in strands]
     check_apart(lines)
 
     seen = []
     for strand, line in zip(strands, lines):
-        passes = follow(line.get("d"), columns, edges)
-        for name in strand.find(SVG + "title").text.split(":")[0].split(", "):
+        check_arrows(strand, line)
+        passes = follow(line, columns)
+        names = read_names(strand, line, key)
+        assert strand.find(SVG + "title").text.split(":")[0].split(", ") == names, "the tooltip differs"
+        for name in names:
             assert passes == lists[int(name[1:])], f"{name}'s strand doesn't give back its list"
             seen.append(int(name[1:]))
     assert sorted(seen) == list(range(len(lists))), "expected each variety once"
@@ -130,4 +192,5 @@ rng = random.Random(1)
 check(family(100, 10_000, rng))
 check(family(1_000, 100, rng))
 check(shuffled(10, 300, rng))
+check([passes for passes in family(100, 100, rng) for _ in range(rng.choice([1, 1, 1, 14, 18, 300]))])
 check([[("a", False)] * 10_000, [("a", True)] * 10_001])
