@@ -19,6 +19,17 @@ test ordered {
   "x: A B C B C A D"                   => "A B C D"
 }
 
+test "in a circle, the pair that the fewest varieties agree on gives way" {
+  counts = each([1, 2, 3], [3, 1, 2], [2, 3, 1])
+  file = samples.with_copies([(counts[0], "A B"), (counts[1], "B C"), (counts[2], "C A")])
+  expect ordered(file) == ["B C A", "C A B", "A B C"][counts.find(1) else panic("one is weakest")]
+}
+
+// See the open question in NOTES.md. With X A B, y would turn around as well as x.
+test "a tie on a pair goes to a variety that has the two as neighbors" {
+  expect ordered("x: A X B\ny: B A\np: X A\nq: X A") == "X B A"
+}
+
 test "a majority wins even if each of its varieties has a segment of its own" {
   found = ordered("p: B Y A\nq: B Y A\nx: A X1 B\ny: A X2 B\nz: A X3 B")
   expect follows(found, each("A X1 B", "A X2 B", "A X3 B"))

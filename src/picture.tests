@@ -1,6 +1,7 @@
 // These tests look at the finished SVG, and know nothing of the plan behind it.
+import random
 import ./collisions { covered_tips, overlaps, pinches }
-import ./reader { after, attribute, between, follow, lines, number, panes }
+import ./reader { Line, Pane, after, attribute, between, follow, lines, number, panes }
 import ./samples { Lists }
 
 fn svg_of(text: Str) -> Text { draw(panel.parse(text), "Title").xml() }
@@ -29,6 +30,62 @@ test "a box is flipped exactly when most passes run backward" (lists: Lists) {
     passes = lists.flat_map(words => words.filter(word => word.letter.name == box.name))
     expect box.points_left == (2 * passes.count(word => word.is_backward) > passes.size)
   }
+}
+
+fn segment_of(word: Str) -> Str { word.trim_suffix("-") }
+
+// The strand of the first list, which has one more variety than all of its rivals together. The
+// lists are in any order in the file.
+fn majority_line(list: [Text], rivals: [List<Text>], edit rng: random.Rng) -> (Line, List<Pane>) {
+  var groups = rivals.map(words => (rng.between(1, 5), words.join(" ")))
+  groups.push((groups.sum(group => group.0) + 1, list.join(" ")))
+  rng.shuffle(edit groups)
+  svg = svg_of(samples.with_copies(groups))
+  (lines(svg).max_by(line => line.names.size) else panic("a map has a strand"), panes(svg))
+}
+
+test "if no variety has a repeat, the majority's strand runs straight through" (seed: u64) {
+  var rng = random.new(seed)
+  list = samples.any_list(edit rng)
+  rivals = List.filled_by(rng.between(1, 8), _ => {
+    words = samples.rival(list, edit rng)
+    words.group_by(word => "{segment_of(word)}").values().map(same => copy same[0])
+  })
+
+  (line, boxes) = majority_line(list, rivals, edit rng)
+  expect follow(line, boxes) == list.join(" ") and line.never_goes_left()
+}
+
+test "other varieties' repeats only send it left by flipping a segment against it" (seed: u64) {
+  var rng = random.new(seed)
+  list = samples.any_list(edit rng)
+  rivals = List.filled_by(rng.between(1, 8), _ => samples.rival(list, edit rng))
+  (line, boxes) = majority_line(list, rivals, edit rng)
+  is_outvoted = boxes.any(box => list.has(if box.points_left { box.name } else { "{box.name}-" }))
+  expect follow(line, boxes) == list.join(" ") and line.never_goes_left() == not is_outvoted
+}
+
+test "one variety's repeats can keep a segment from flipping, so that the majority turns around" {
+  svg = svg_of("x: A B A B\ny: A- B\nz: A- B")
+  expect not panes(svg).any(box => box.points_left)
+  expect lines(svg).filter(line => line.names == ["y", "z"]).map(line => line.turns_around())
+    == [true]
+}
+
+test "if one order suits all the varieties, no strand turns around" (seed: u64) {
+  var rng = random.new(seed), groups = List<(Int, Text)>()
+  hidden = samples.any_list(edit rng)
+  for _ in 0..rng.between(2, 20) {
+    // A list from the other end is outnumbered, so that it decides no flip.
+    (words, count) = (samples.thinned(hidden, edit rng), rng.between(1, 4))
+    groups.push((count, words.join(" ")))
+    if rng.below(4) == 0 {
+      groups.push((count - 1, samples.from_other_end(words).join(" ")))
+    }
+  }
+
+  rng.shuffle(edit groups)
+  expect not lines(svg_of(samples.with_copies(groups))).any(line => line.turns_around())
 }
 
 test "no strand runs along another, or along itself" (lists: Lists) {

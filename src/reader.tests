@@ -203,6 +203,9 @@ pub fn pieces(path: Str) -> List<Piece> {
 
 fn Piece.travels_left(self) -> Bool { @to_x < @from_x }
 
+pub fn Line.never_goes_left(self) -> Bool { not @pieces.any(piece => piece.travels_left()) }
+pub fn Line.turns_around(self) -> Bool { @pieces.any(piece => piece.command == 'A') }
+
 // The center of a quarter circle. Its fifth number says whether it goes clockwise.
 pub fn Piece.center(self) -> (Int, Int) {
   (dx, dy) = (@to_x - @from_x, @to_y - @from_y)

@@ -78,13 +78,50 @@ fn mutated(words: [Text], edit rng: random.Rng) -> List<Text> {
   (before, stretch, after) = (words[..start], words[start..end], words[end..])
   match Mutation.all[rng.below(Mutation.all.size)] {
     :deletion => before + after
-    :inversion => before + stretch.reversed().map(word => turned(word)) + after
+    :inversion => before + from_other_end(stretch) + after
     :repeat => before + stretch + stretch + after
     :substitution => before + stretch.map(word => "x{word}") + after
     :late_start => stretch + after
     :early_end => before + stretch
   }
 }
+
+// Up to 40 segments in any order, each once and read either way.
+pub fn any_list(edit rng: random.Rng) -> List<Text> {
+  var words = List.filled_by(rng.between(2, 40), number => "s{number}{["", "-"][rng.below(2)]}")
+  rng.shuffle(edit words)
+  words
+}
+
+// Some of the words, in the same order.
+pub fn thinned(words: [Text], edit rng: random.Rng) -> List<Text> {
+  (kept, odds) = (rng.below(words.size), rng.between(1, 4))
+  List
+    .filled_by(words.size, at => at)
+    .filter(at => at == kept or rng.below(5) < odds)
+    .map(at => copy words[at])
+}
+
+// A list that has some of the words in another order, or disagrees with them in a few places, or
+// has nothing to do with them. It may have repeats.
+pub fn rival(words: [Text], edit rng: random.Rng) -> List<Text> {
+  if rng.below(3) == 0 {
+    var reordered = thinned(words, edit rng)
+    rng.shuffle(edit reordered)
+    return reordered
+  }
+
+  var list = if rng.below(2) == 0 { copy words } else { any_list(edit rng) }
+  for _ in 0..rng.between(1, 6) {
+    changed = mutated(list, edit rng)
+    if not changed.is_empty() { list = changed }
+  }
+
+  list
+}
+
+// The same list, read from its other end.
+pub fn from_other_end(words: [Text]) -> List<Text> { words.reversed().map(word => turned(word)) }
 
 fn turned(word: Str) -> Text {
   if word.strip_suffix("-") is some(name) { name } else { "{word}-" }
