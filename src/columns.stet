@@ -1,5 +1,6 @@
 // Packs the ordered segments into columns. Segments that no variety has both of can share one,
 // which is what stacks alternatives above one another.
+import ./order { precedes }
 import ./panel { Segment }
 import ./strands { Strand }
 
@@ -10,6 +11,17 @@ pub fn assign(order: [Segment], gathered: [Strand]) -> List<Int> {
     every a in strand.passes {
       every b in strand.passes {
         a.segment == b.segment or result[a.segment] != result[b.segment]
+      }
+    }
+  }
+
+  // A variety's segments are in the columns as they are in the order.
+  claim if order.all_distinct(segment => segment) {
+    every strand in gathered {
+      every a in strand.passes {
+        every b in strand.passes {
+          if precedes(order, a.segment, b.segment) { result[a.segment] < result[b.segment] }
+        }
       }
     }
   }
@@ -58,12 +70,14 @@ fn latest_columns(
 ) -> List<Int?> {
   claim result.size == carriers.size
   claim are_apart(result, carriers)
+  claim if order.all_distinct(segment => segment) { are_in_order(result, carriers, order, 0) }
 
   var columns = List<Int?>.filled(carriers.size, none)
   var leftmost = List<Int?>.filled(strand_count, none)
-  for segment in reverse order {
+  for at, segment in reverse order {
     invariant columns.size == carriers.size and leftmost.size == strand_count
     invariant are_apart(columns, carriers)
+    invariant if order.all_distinct(it => it) { are_in_order(columns, carriers, order, at) }
     invariant every other in 0..columns.size {
       every strand in carriers[other] {
         if columns[other] is some(column) {
@@ -92,4 +106,22 @@ spec fn are_apart(columns: [Int?], carriers: [Set<Int>]) -> Bool {
       }
     }
   }
+}
+
+// Whether the segments of `order[from..]` are placed, and those that share a strand go from left to
+// right.
+spec fn are_in_order(columns: [Int?], carriers: [Set<Int>], order: [Segment], from: Size) -> Bool {
+  columns.size == carriers.size
+    and (every i in from..order.size { order[i] < columns.size and columns[order[i]] is not none })
+    and every j in from..order.size {
+      every i in from..j {
+        every strand in carriers[order[i]] {
+          if carriers[order[j]].has(strand)
+              and columns[order[i]] is some(left)
+              and columns[order[j]] is some(right) {
+            left < right
+          }
+        }
+      }
+    }
 }

@@ -9,6 +9,11 @@ import ./strands { Strand }
 // `earlier` should be somewhere to the left of `later`, say this many varieties.
 data Link { earlier: Segment, later: Segment, votes: Int }
 
+// Whether both are in the list, and `a` first comes before `b` does.
+pub spec fn precedes(list: [Segment], a: Segment, b: Segment) -> Bool {
+  list.find(a) is some(i) and list.find(b) is some(j) and i < j
+}
+
 // Returns every segment once, from left to right.
 pub fn find(gathered: [Strand], is_flipped: [Bool]) -> List<Segment> {
   var carriers = List.filled(is_flipped.size, 0)
