@@ -2,6 +2,8 @@
 // this holds an election by "ranked pairs": the varieties vote on which of two segments comes
 // first, and the results are adopted from the most votes down, except any that contradicts those
 // before it.
+part order_proofs
+
 import graph
 import ./panel { Pass, Segment }
 import ./strands { Strand }
@@ -46,8 +48,15 @@ pub fn find(gathered: [Strand], is_flipped: [Bool]) -> List<Segment> {
 // The order that one strand votes for: its segments without repeats, and with each stretch that it
 // runs leftward put back the other way. So `A C- B- D` votes for `A B C D`.
 fn ballot(passes: [Pass], is_flipped: [Bool], carriers: [Int]) -> List<Segment> {
+  claim result.all_distinct(segment => segment)
+  claim if strands.is_plain(passes, is_flipped) { result == passes.map(pass => pass.segment) }
+
   var segments = passes.map(pass => pass.segment), at = 0
   while at < passes.size {
+    invariant if strands.is_plain(passes, is_flipped) {
+      segments == passes.map(pass => pass.segment)
+    }
+
     if strands.heading(passes[at], is_flipped) is :left {
       size = leftward_size(passes[at..], is_flipped, carriers)
       segments[at..at + size].reverse()
@@ -81,9 +90,19 @@ fn leftward_size(passes: [Pass], is_flipped: [Bool], carriers: [Int]) -> Int {
 // that more varieties carry. Those keep varieties with different rare segments from splitting the
 // vote on the common segments around them.
 fn nominations(segments: [Segment], carriers: [Int]) -> List<(Segment, Segment)> {
+  claim every at in 1..segments.size { result.has((segments[at - 1], segments[at])) }
+
   var pairs = List<(Segment, Segment)>(), waiting = List<Segment>()
-  for segment in segments {
+  for at, segment in segments {
+    invariant at == 0 or waiting.last() == segments[at - 1]
+    invariant every done in 1..at { pairs.has((segments[done - 1], segments[done])) }
+
     while waiting.last() is some(earlier) {
+      invariant every done in 1..at { pairs.has((segments[done - 1], segments[done])) }
+      invariant at == 0
+        or waiting.last() == segments[at - 1]
+        or pairs.has((segments[at - 1], segment))
+
       pairs.push((earlier, segment))
       if carriers[earlier] >= carriers[segment] { break }
       _ = waiting.pop()
@@ -97,24 +116,45 @@ fn nominations(segments: [Segment], carriers: [Int]) -> List<(Segment, Segment)>
 
 // A link for each nominated pair, in its winning direction. A tie goes to the first to nominate it.
 fn count_votes(voters: [Strand], ballots: [List<Segment>], carriers: [Int]) -> List<Link> {
-  // For each segment, its position on each ballot that has it.
-  var positions = List.filled(carriers.size, Map<Int, Int>())
-  for voter, segments in ballots {
-    for position, segment in segments { positions[segment][voter] = position }
+  proved require voters.size == ballots.size
+  proved require every segments in ballots { segments.all_distinct(segment => segment) }
+  claim every link in result { is_won(link, voters, ballots) }
+  claim every segments in ballots {
+    every at in 1..segments.size { has_link(result, segments[at - 1], segments[at]) }
   }
 
+  positions = find_positions(ballots, carriers.size)
   var links = List<Link>(), counted = Set<(Segment, Segment)>()
-  for segments in ballots {
-    for (first, second) in nominations(segments, carriers) {
+  for voter, segments in ballots {
+    invariant every link in links { is_won(link, voters, ballots) }
+    invariant every pair in counted { has_link(links, pair.0, pair.1) }
+    invariant every done in ballots[..voter] {
+      every at in 1..done.size {
+        counted.has((min(done[at - 1], done[at]), max(done[at - 1], done[at])))
+      }
+    }
+
+    spec counted_before = counted
+    pairs = nominations(segments, carriers)
+    for index, (first, second) in pairs {
+      invariant every link in links { is_won(link, voters, ballots) }
+      invariant every pair in counted { has_link(links, pair.0, pair.1) }
+      invariant every pair in counted_before { counted.has(pair) }
+      invariant every pair in pairs[..index] {
+        counted.has((min(pair.0, pair.1), max(pair.0, pair.1)))
+      }
+
       pair = (min(first, second), max(first, second))
       if counted.has(pair) { continue }
       counted.add(pair)
 
-      var ayes = 0, noes = 0
-      for voter, position in positions[first] {
-        other = positions[second].get(voter) else continue
-        votes = voters[voter].varieties.size
-        if position < other { ayes += votes } else { noes += votes }
+      (ayes, noes) = tally(voters, positions[first], positions[second])
+      prove ayes == support(voters, ballots, first, second) by {
+        same_support(voters, ballots, positions, first, second)
+      }
+
+      prove noes == support(voters, ballots, second, first) by {
+        same_support(voters, ballots, positions, second, first)
       }
 
       (earlier, later) = if ayes >= noes { (first, second) } else { (second, first) }
@@ -123,6 +163,61 @@ fn count_votes(voters: [Strand], ballots: [List<Segment>], carriers: [Int]) -> L
   }
 
   links
+}
+
+// For each segment, its position on each ballot that has it.
+fn find_positions(ballots: [List<Segment>], segment_count: Size) -> List<Map<Int, Int>> {
+  proved require every segments in ballots { segments.all_distinct(segment => segment) }
+  claim are_positions(result, ballots)
+
+  var positions = List.filled(segment_count, Map<Int, Int>())
+  for voter, segments in ballots {
+    invariant are_positions(positions, ballots[..voter])
+
+    spec before = positions
+    for position, segment in segments {
+      invariant positions.size == before.size
+      invariant every other in 0..positions.size {
+        every v: Int {
+          positions[other].get(v)
+            == if v == voter {
+              segments[..position].find(Segment(other))
+            } else {
+              before[other].get(v)
+            }
+        }
+      }
+
+      positions[segment][voter] = position
+    }
+  }
+
+  positions
+}
+
+// How many varieties have the first segment before the second, and how many have it after. Each is
+// given by its positions.
+fn tally(voters: [Strand], first: Map<Int, Int>, second: Map<Int, Int>) -> (Int, Int) {
+  claim result.0 == range_list(0, voters.size).sum(voter => vote(voters, voter, first, second))
+  claim result.1 == range_list(0, voters.size).sum(voter => vote(voters, voter, second, first))
+
+  var ayes = 0, noes = 0
+  spec var done = List<Int>()
+  for voter, position in first {
+    invariant every v: Int { done.has(v) == (first.has(v) and not _rest.has(v)) }
+    invariant ayes == votes_among(done, voters, first, second)
+    invariant noes == votes_among(done, voters, second, first)
+
+    proof one_more_voter(done, voter, voters, first, second)
+    proof one_more_voter(done, voter, voters, second, first)
+    spec done = done + [voter]
+    other = second.get(voter) else continue
+    votes = voters[voter].varieties.size
+    if position < other { ayes += votes }
+    if other < position { noes += votes }
+  }
+
+  (ayes, noes)
 }
 
 // An order that obeys all of the links, if they have no cycle. Where they leave a choice, a chain

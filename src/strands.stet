@@ -89,3 +89,10 @@ pub table Heading | opposite: Heading | sign: Int {
 pub fn heading(pass: Pass, is_flipped: [Bool]) -> Heading {
   if (pass.direction is :backward) == is_flipped[pass.segment] { :right } else { :left }
 }
+
+// Whether the passes have no repeat, and each reads its segment from left to right as it's shown.
+pub spec fn is_plain(passes: [Pass], is_flipped: [Bool]) -> Bool {
+  passes.all_distinct(pass => pass.segment) and every pass in passes {
+    is_flipped.get(pass.segment) == (pass.direction is :backward)
+  }
+}
