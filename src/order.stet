@@ -35,14 +35,45 @@ pub fn find(gathered: [Strand], is_flipped: [Bool]) -> List<Segment> {
   links = count_votes(voters, ballots, carriers).sorted_by(link => -link.votes)
   starts = ballots.flat_map(segments => segments.map(segment => Int(segment)))
 
+  settle(is_flipped.size, links, starts)
+}
+
+// Adopts the links in turn, and returns an order that obeys those that were adopted.
+fn settle(segment_count: Size, links: [Link], starts: [Int]) -> List<Segment> {
+  claim result.all_distinct(segment => segment)
+
+  // A link is obeyed if any order obeys both it and all those before it.
+  claim every list: List<Segment> {
+    every at, link in links {
+      if obeys(list, links[..at + 1]) { precedes(result, link.earlier, link.later) }
+    }
+  }
+
   // The first guess only saves time, since a link that it already obeys needs no search.
-  var ranking = Ranking.new(depth_first_order(is_flipped.size, links, starts))
+  var ranking = Ranking.new(depth_first_order(segment_count, links, starts))
   var adopted = List<Link>()
-  for link in links {
+  for at, link in links {
+    invariant ranking.has_positions()
+    invariant every list: List<Segment> {
+      if obeys(list, links[..at]) { ranking.agrees_with(list) }
+    }
+
+    invariant every list: List<Segment> {
+      every done in 0..at {
+        if obeys(list, links[..done + 1]) { adopted.has(links[done]) }
+      }
+    }
+
     if ranking.adopt(link) { adopted.push(link) }
   }
 
-  depth_first_order(is_flipped.size, adopted, starts)
+  // The library's search isn't proved to obey the links, so that's checked.
+  found = Ranking.new(depth_first_order(segment_count, adopted, starts))
+  if adopted.any(link => found.position[link.earlier] >= found.position[link.later]) {
+    panic("the order obeys every adopted link")
+  }
+
+  found.order
 }
 
 // The order that one strand votes for: its segments without repeats, and with each stretch that it
@@ -235,28 +266,73 @@ fn depth_first_order(segment_count: Size, links: [Link], starts: [Int]) -> List<
 type Ranking { order: List<Segment>, position: List<Int>, successors: List<List<Segment>> }
 
 fn Ranking.new(take order: List<Segment>) -> Ranking {
+  claim result.has_positions() and result.order.all_distinct(segment => segment)
+  claim every later in result.successors { later.is_empty() }
+
   var position = List.filled(order.size, 0)
   for at, segment in order { position[segment] = at }
+  for at, segment in order {
+    if position[segment] != at or order[position[at]] != at {
+      panic("an order has each segment once")
+    }
+  }
+
   Ranking { successors: List.filled(order.size, List<Segment>()), order, position }
 }
 
 // Returns false, and changes nothing, if the link contradicts those that were adopted before.
 fn Ranking.adopt(edit self, link: Link) -> Bool {
+  proved require @has_positions()
+  claim @has_positions()
+
+  // A link that agrees with the same order as all those before it is adopted.
+  claim every list: List<Segment> {
+    if (old self).agrees_with(list) and precedes(list, link.earlier, link.later) {
+      result and @agrees_with(list)
+    }
+  }
+
   (low, high) = (@position[link.later], @position[link.earlier])
   if low < high {
     // Whatever has to follow `later` moves with it, to just past `earlier`.
     var moving = List.filled(high - low + 1, false)
     moving[0] = true
     for at in low..high {
+      invariant moving.size == high - low + 1 and @all_follow(link.later, moving, low)
+
       if not moving[at - low] { continue }
       for next in @successors[@order[at]] {
+        invariant moving.size == high - low + 1
+          and @all_follow(link.later, moving, low)
+          and moving[at - low]
+
         if next == link.earlier { return false }
         if @position[next] < high { moving[@position[next] - low] = true }
       }
     }
 
     @order[low..high + 1].sort_by(segment => moving[@position[segment] - low])
-    for at in low..=high { @position[@order[at]] = at }
+    spec before = @position
+    prove every segment in 0..@position.size {
+      if low <= @position[segment] <= high {
+        @order[low..high + 1].has(Segment(segment))
+      } else {
+        @order[@position[segment]] == segment
+      }
+    }
+
+    for at in low..high + 1 {
+      invariant @position.size == before.size
+      invariant every segment in 0..@position.size {
+        if @order[low..at].has(Segment(segment)) {
+          low <= @position[segment] < at and @order[@position[segment]] == segment
+        } else {
+          @position[segment] == before[segment]
+        }
+      }
+
+      @position[@order[at]] = at
+    }
   }
 
   @successors[link.earlier].push(link.later)

@@ -90,3 +90,30 @@ proof fn one_more_voter(
     )
   }
 }
+
+spec fn obeys(list: [Segment], links: [Link]) -> Bool {
+  every link in links { precedes(list, link.earlier, link.later) }
+}
+
+spec fn Ranking.has_positions(self) -> Bool {
+  every segment, at in @position { 0 <= at < @order.size and @order[at] == segment }
+}
+
+// Whether the list obeys every link that's been adopted.
+spec fn Ranking.agrees_with(self, list: [Segment]) -> Bool {
+  every earlier, successors in @successors {
+    every later in successors { precedes(list, Segment(earlier), later) }
+  }
+}
+
+// Whether the adopted links force all the moving segments to stay behind the leader. `moving` is by
+// position, from `low` on.
+spec fn Ranking.all_follow(self, leader: Segment, moving: [Bool], low: Int) -> Bool {
+  every list: List<Segment> {
+    every at in low..low + moving.size {
+      if @agrees_with(list) and moving[at - low] {
+        @order.get(at) is some(segment) and (segment == leader or precedes(list, leader, segment))
+      }
+    }
+  }
+}
