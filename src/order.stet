@@ -16,8 +16,37 @@ pub spec fn precedes(list: [Segment], a: Segment, b: Segment) -> Bool {
   list.find(a) is some(i) and list.find(b) is some(j) and i < j
 }
 
+// Whether the order has the passes' segments in the same sequence as they do.
+pub spec fn is_followed(order: [Segment], passes: [Pass]) -> Bool {
+  every at in 1..passes.size { precedes(order, passes[at - 1].segment, passes[at].segment) }
+}
+
+// Whether every strand can run from left to right through the segments in this order.
+pub spec fn suits_all(order: [Segment], gathered: [Strand], is_flipped: [Bool]) -> Bool {
+  every strand in gathered {
+    not strand.varieties.is_empty()
+      and strands.is_plain(strand.passes, is_flipped)
+      and is_followed(order, strand.passes)
+  }
+}
+
 // Returns every segment once, from left to right.
 pub fn find(gathered: [Strand], is_flipped: [Bool]) -> List<Segment> {
+  claim result.all_distinct(segment => segment)
+
+  // A strand with more than half of the varieties gets its way.
+  claim every strand in gathered {
+    if 2 * strand.varieties.size > strands.variety_count(gathered)
+        and strands.is_plain(strand.passes, is_flipped) {
+      is_followed(result, strand.passes)
+    }
+  }
+
+  // If any order suits them all, this one does.
+  claim every other: List<Segment> {
+    if suits_all(other, gathered, is_flipped) { suits_all(result, gathered, is_flipped) }
+  }
+
   var carriers = List.filled(is_flipped.size, 0)
   for strand in gathered {
     for segment in Set.of(strand.passes.map(pass => pass.segment)) {
@@ -35,19 +64,33 @@ pub fn find(gathered: [Strand], is_flipped: [Bool]) -> List<Segment> {
   links = count_votes(voters, ballots, carriers).sorted_by(link => -link.votes)
   starts = ballots.flat_map(segments => segments.map(segment => Int(segment)))
 
-  settle(is_flipped.size, links, starts)
+  found = settle(is_flipped.size, links, starts)
+
+  prove are_ballots(ballots, voters, is_flipped)
+  prove is_counted(links, voters, ballots)
+  prove strands.variety_count(voters) == strands.variety_count(gathered)
+  prove every voter, strand in voters {
+    if 2 * strand.varieties.size > strands.variety_count(voters)
+        and strands.is_plain(strand.passes, is_flipped) {
+      is_followed(found, strand.passes)
+    }
+  } by {
+    majority_wins(voters, ballots, links, found, voter)
+  }
+
+  prove every other: List<Segment> {
+    if suits_all(other, voters, is_flipped) { suits_all(found, voters, is_flipped) }
+  } by {
+    agreement_wins(voters, ballots, links, found, other, is_flipped)
+  }
+
+  found
 }
 
 // Adopts the links in turn, and returns an order that obeys those that were adopted.
 fn settle(segment_count: Size, links: [Link], starts: [Int]) -> List<Segment> {
   claim result.all_distinct(segment => segment)
-
-  // A link is obeyed if any order obeys both it and all those before it.
-  claim every list: List<Segment> {
-    every at, link in links {
-      if obeys(list, links[..at + 1]) { precedes(result, link.earlier, link.later) }
-    }
-  }
+  claim is_settled(result, links)
 
   // The first guess only saves time, since a link that it already obeys needs no search.
   var ranking = Ranking.new(depth_first_order(segment_count, links, starts))

@@ -3,13 +3,22 @@ part of order
 
 // How many varieties vote for `a` before `b`.
 spec fn support(voters: [Strand], ballots: [List<Segment>], a: Segment, b: Segment) -> Int {
-  range_list(0, voters.size).sum(voter => {
-    if ballots.get(voter) is some(segments) and precedes(segments, a, b) {
-      weight(voters, voter)
-    } else {
-      0
-    }
-  })
+  range_list(0, voters.size).sum(voter => backing(voters, ballots, voter, a, b))
+}
+
+// One voter's part of that.
+spec fn backing(
+  voters: [Strand],
+  ballots: [List<Segment>],
+  voter: Int,
+  a: Segment,
+  b: Segment,
+) -> Int {
+  if ballots.get(voter) is some(segments) and precedes(segments, a, b) {
+    weight(voters, voter)
+  } else {
+    0
+  }
 }
 
 spec fn weight(voters: [Strand], voter: Int) -> Int {
@@ -116,4 +125,156 @@ spec fn Ranking.all_follow(self, leader: Segment, moving: [Bool], low: Int) -> B
       }
     }
   }
+}
+
+// Whether the order obeys each link for which any order obeys both it and all those before it.
+spec fn is_settled(order: [Segment], links: [Link]) -> Bool {
+  every list: List<Segment> {
+    every at, link in links {
+      if obeys(list, links[..at + 1]) { precedes(order, link.earlier, link.later) }
+    }
+  }
+}
+
+// Whether no ballot has a repeat, and a plain strand's is just its segments.
+spec fn are_ballots(ballots: [List<Segment>], voters: [Strand], is_flipped: [Bool]) -> Bool {
+  ballots.size == voters.size and every voter, strand in voters {
+    ballots[voter].all_distinct(segment => segment)
+      and if strands.is_plain(strand.passes, is_flipped) {
+        ballots[voter] == strand.passes.map(pass => pass.segment)
+      }
+  }
+}
+
+// Whether the links are the vote's results, from the most votes down.
+spec fn is_counted(links: [Link], voters: [Strand], ballots: [List<Segment>]) -> Bool {
+  (every link in links { is_won(link, voters, ballots) })
+    and (every j in 0..links.size {
+      every i in 0..j { links[i].votes >= links[j].votes }
+    })
+    and every segments in ballots {
+      every at in 1..segments.size { has_link(links, segments[at - 1], segments[at]) }
+    }
+}
+
+// A pair has at least the votes of a voter who's for it, and at most the others' if that one isn't.
+proof fn support_bounds(
+  voters: [Strand],
+  ballots: [List<Segment>],
+  voter: Int,
+  a: Segment,
+  b: Segment,
+) {
+  require ballots.size == voters.size, 0 <= voter < voters.size
+  claim if precedes(ballots[voter], a, b) {
+    support(voters, ballots, a, b) >= weight(voters, voter)
+  } else {
+    support(voters, ballots, a, b) <= strands.variety_count(voters) - weight(voters, voter)
+  }
+
+  spec everyone = range_list(0, voters.size)
+  prove strands.variety_count(voters) == everyone.sum(v => weight(voters, v))
+  sum_without(everyone, voter, v => weight(voters, v))
+  sum_without(everyone, voter, v => backing(voters, ballots, v, a, b))
+  sum_le(everyone.without(voter), v => backing(voters, ballots, v, a, b), v => weight(voters, v))
+  prove everyone.without(voter).sum(v => backing(voters, ballots, v, a, b)) >= 0
+}
+
+// The majority's own links have more than half of the votes, and so does every link before them.
+// Such a link has the majority's vote, so its ballot obeys them all.
+proof fn majority_wins(
+  voters: [Strand],
+  ballots: [List<Segment>],
+  links: [Link],
+  found: [Segment],
+  voter: Int,
+) {
+  require ballots.size == voters.size, 0 <= voter < voters.size
+  require 2 * weight(voters, voter) > strands.variety_count(voters)
+  require ballots[voter].all_distinct(segment => segment)
+  require is_counted(links, voters, ballots), is_settled(found, links)
+  claim every at in 1..ballots[voter].size {
+    precedes(found, ballots[voter][at - 1], ballots[voter][at])
+  }
+
+  spec list = ballots[voter]
+  prove every link in links {
+    (link.votes >= weight(voters, voter)) == precedes(list, link.earlier, link.later)
+      and not precedes(list, link.later, link.earlier)
+  } by {
+    support_bounds(voters, ballots, voter, link.earlier, link.later)
+    support_bounds(voters, ballots, voter, link.later, link.earlier)
+  }
+
+  prove every at, link in links {
+    if precedes(list, link.earlier, link.later) { obeys(list, links[..at + 1]) }
+  }
+
+  prove every link in links {
+    if precedes(list, link.earlier, link.later) { precedes(found, link.earlier, link.later) }
+  }
+
+  prove every at in 1..list.size { precedes(list, list[at - 1], list[at]) }
+}
+
+// If one order suits all the voters, then it obeys every link that has a vote.
+proof fn agreement_wins(
+  voters: [Strand],
+  ballots: [List<Segment>],
+  links: [Link],
+  found: [Segment],
+  other: List<Segment>,
+  is_flipped: [Bool],
+) {
+  require are_ballots(ballots, voters, is_flipped), suits_all(other, voters, is_flipped)
+  require is_counted(links, voters, ballots), is_settled(found, links)
+  claim suits_all(found, voters, is_flipped)
+
+  prove every voter, strand in voters {
+    every a: Segment {
+      every b: Segment {
+        if precedes(ballots[voter], a, b) { precedes(other, a, b) }
+      }
+    }
+  } by {
+    followed_at_any_distance(other, strand.passes)
+  }
+
+  prove every link in links {
+    if link.votes > 0 { precedes(other, link.earlier, link.later) }
+  } by {
+    if not precedes(other, link.earlier, link.later) {
+      sum_bounds(
+        range_list(0, voters.size),
+        v => backing(voters, ballots, v, link.earlier, link.later),
+        0,
+        0,
+      )
+    }
+  }
+
+  prove every at, link in links {
+    if link.votes > 0 { obeys(other, links[..at + 1]) }
+  }
+
+  prove every link in links {
+    if link.votes > 0 { precedes(found, link.earlier, link.later) }
+  }
+
+  prove every voter, segments in ballots {
+    every at in 1..segments.size { precedes(found, segments[at - 1], segments[at]) }
+  } by {
+    prove precedes(segments, segments[at - 1], segments[at])
+    support_bounds(voters, ballots, voter, segments[at - 1], segments[at])
+    prove has_link(links, segments[at - 1], segments[at])
+  }
+}
+
+proof fn followed_at_any_distance(order: [Segment], passes: [Pass]) {
+  require is_followed(order, passes)
+  claim every j in 0..passes.size {
+    every i in 0..j { precedes(order, passes[i].segment, passes[j].segment) }
+  }
+
+  if passes.size > 0 { followed_at_any_distance(order, passes[..passes.size - 1]) }
 }

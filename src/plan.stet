@@ -4,7 +4,7 @@ import ./columns
 import ./kinship
 import ./lanes { Heights, Track }
 import ./order
-import ./panel { Panel }
+import ./panel { Panel, Segment }
 import ./routes
 import ./strands { Strand }
 
@@ -53,6 +53,22 @@ pub fn make(described: Panel) -> Plan {
     is_flipped == strands.is_mostly_backward(described.varieties, segment)
   }
 
+  // A list that more than half of the varieties have runs straight through, unless it has a repeat
+  // or one of its segments is shown the other way.
+  claim every index, strand in result.strands {
+    if 2 * strand.varieties.size > described.varieties.size
+        and strands.is_plain(strand.passes, result.is_flipped) {
+      routes.never_goes_left(result.tracks[index].runs)
+    }
+  }
+
+  // So do all of the lists, if any order would let them.
+  claim every other: List<Segment> {
+    if order.suits_all(other, result.strands, result.is_flipped) {
+      every track in result.tracks { routes.never_goes_left(track.runs) }
+    }
+  }
+
   // No variety has two segments in one column.
   claim every variety in described.varieties {
     every a in variety.passes {
@@ -69,7 +85,14 @@ pub fn make(described: Panel) -> Plan {
 
   gathered = strands.gather(described.varieties)
   is_flipped = strands.flips(described.segment_names.size, described.varieties)
-  assigned = columns.assign(order.find(gathered, is_flipped), gathered)
+  ordered = order.find(gathered, is_flipped)
+  assigned = columns.assign(ordered, gathered)
+  prove every strand in gathered {
+    if order.is_followed(ordered, strand.passes) and strands.is_plain(strand.passes, is_flipped) {
+      routes.are_left_to_right(strand.passes, assigned)
+    }
+  }
+
   column_count = (assigned.max() else panic("a panel has a segment")) + 1
 
   arrangement = kinship.arrange(gathered)
@@ -85,6 +108,10 @@ pub fn make(described: Panel) -> Plan {
       routes.reads_as(track.runs, arranged[index].passes, assigned, is_flipped)
         and track.width >= 8
         and (track.width > 8) == (arranged[index].varieties.size > 1)
+        and if strands.is_plain(arranged[index].passes, is_flipped)
+            and order.is_followed(ordered, arranged[index].passes) {
+              routes.never_goes_left(track.runs)
+            }
     }
 
     tracks.push(Track {

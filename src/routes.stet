@@ -23,8 +23,20 @@ pub data Span { start: Int, end: Int }
 pub fn thread(passes: [Pass], columns: [Int], is_flipped: [Bool]) -> List<Run> {
   claim reads_as(result, passes, columns, is_flipped)
 
+  // It only goes left if a segment or its column makes it.
+  claim if strands.is_plain(passes, is_flipped) and are_left_to_right(passes, columns) {
+    never_goes_left(result)
+  }
+
   var runs = List<Run>()
-  for pass in passes {
+  for at, pass in passes {
+    invariant if strands.is_plain(passes, is_flipped) and are_left_to_right(passes, columns) {
+      never_goes_left(runs)
+        and if runs.last() is some(last) {
+          at > 0 and last.to == columns[passes[at - 1].segment] + 1
+        }
+    }
+
     column = columns[pass.segment]
     (from, to) = match strands.heading(pass, is_flipped) {
       :right => (column, column + 1)
@@ -64,4 +76,14 @@ pub spec fn is_in_place(run: Run, columns: [Int]) -> Bool {
   columns.get(segment) is some(column)
     and min(run.from, run.to) == column
     and max(run.from, run.to) == column + 1
+}
+
+pub spec fn never_goes_left(runs: [Run]) -> Bool {
+  every run in runs { run.from < run.to }
+}
+
+pub spec fn are_left_to_right(passes: [Pass], columns: [Int]) -> Bool {
+  (every pass in passes { pass.segment < columns.size }) and every at in 1..passes.size {
+    columns[passes[at - 1].segment] < columns[passes[at].segment]
+  }
 }

@@ -25,8 +25,15 @@ pub fn gather(varieties: [Variety]) -> List<Strand> {
     every variety in strand.varieties { variety.passes == strand.passes }
   }
 
+  claim variety_count(result) == varieties.size
+
   groups = varieties.group_by(variety => copy variety.passes)
+  proof sum_by_groups(varieties, variety => variety.passes, groups, _ => 1)
   groups.entry_list().map(group => Strand { varieties: group.value, passes: group.key })
+}
+
+pub spec fn variety_count(gathered: [Strand]) -> Int {
+  gathered.sum(strand => strand.varieties.size)
 }
 
 // Says for each segment whether it's flipped.
