@@ -42,6 +42,13 @@ fn report(exit_code: u8, message: Str) -> u8 {
 }
 
 fn main() -> u8 {
+  // The map is the only thing written. Its file isn't the input, and the input had no mistake.
+  claim before io.save_or_print(target, _) {
+    would_overwrite(out: target) returned false and panel.parse returned _
+  }
+
+  claim never uses files except [files.read, io.save_or_print]
+
   options = cli.read<Options>("strandmap") catch e { return cli.report(e) }
   input = read_input(path_of(options.file)) catch e { return report(2, "{e}") }
 

@@ -34,6 +34,35 @@ test "a mistake is refused with its line number" {
   expect parse(each("", "# nothing\n")) fails :no_varieties
 }
 
+const mistakes: List<Text> = [
+  "A B",
+  ": A",
+  "x:",
+  "first: B",
+  "x: A y: B",
+  "x: B–",
+  "x: -B",
+  "x: B--",
+  "x: A\u{1}B",
+]
+
+type Filler = variety | blank | comment
+
+test "the line number counts every kind of line" (before: List<Filler>, after: List<Filler>) {
+  fill = List.filled_by(before.size + after.size, at => match (before + after)[at] {
+    :variety => "v{at}: A B-"
+    :blank => " "
+    :comment => "# x: -B"
+  })
+
+  for mistake in mistakes {
+    lines = ["first: A"] + fill[..before.size] + [mistake] + fill[before.size..] + ["y:"]
+    for ending in ["\n", "\r\n"] {
+      expect parse(lines.join(ending)) fails :bad_line(number, _) and number == before.size + 2
+    }
+  }
+}
+
 test "every list is read as it was written" (lists: Lists) {
   expect tidied(samples.file(lists)) == samples.file(lists).trim().replace("\n", "; ")
 }
