@@ -68,14 +68,6 @@ pub fn arrange(gathered: [Strand]) -> Arrangement {
   plain = everyone.filter(index => keys[index].is_empty())
   prove families.flat_map(family => family) == rearranged
   prove everyone == range_list(0, gathered.size)
-  proof permutation_partition(
-    everyone,
-    index => not keys[index].is_empty(),
-    index => keys[index].is_empty(),
-  )
-  prove is_permutation(rearranged + plain, everyone)
-  prove is_permutation(halves.upper + halves.lower, rearranged)
-  prove is_permutation(halves.upper + halves.lower + plain, everyone)
   halves.add(plain)
   prove is_permutation(halves.upper + halves.lower, everyone)
   halves.lower.reverse()

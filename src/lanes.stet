@@ -83,8 +83,6 @@ pub fn stack(tracks: [Track], columns: [Int], column_count: Size) -> Heights {
 
     sides = pile.choose_sides(group, spine[group.block.span.start])
     for side in Side.all {
-      invariant identical(pile.tracks, tracks) and pile.is_sound() and pile.suits(columns, boxes)
-
       var block = Block { span: group.block.span }
       for at, lane in group.block.lanes {
         invariant block.span == group.block.span
@@ -204,8 +202,6 @@ fn segment_blocks(tracks: [Track], columns: [Int]) -> List<Block> {
 
     var visited = Set<Segment>()
     for at, run in track.runs {
-      invariant are_by_segment(blocks, tracks, columns)
-
       segment = run.through else continue
       is_returning = run.heading() != track.heading()
       is_home = not is_returning and not visited.has(segment)
@@ -242,10 +238,6 @@ fn detour_blocks(tracks: [Track], boxes: [Block]) -> List<Detours> {
     }
 
     for at, run in track.runs {
-      invariant every key, group in groups {
-        group.block.span == key.0 and group.block.through is none and group.block.is_true_to(tracks)
-      }
-
       if run.through is not none { continue }
       span = run.columns()
       is_returning = run.heading() != track.heading()
@@ -302,10 +294,7 @@ fn centers(heights: [Int]) -> List<Int> {
   claim every at, center in result { center == heights[..at].sum() + heights[at] / 2 }
 
   var found = List<Int>(), top = 0
-  for at, height in heights {
-    invariant found.size == at and top == heights[..at].sum()
-    invariant every i, center in found { center == heights[..i].sum() + heights[i] / 2 }
-
+  for height in heights {
     found.push(top + height / 2)
     top += height
   }

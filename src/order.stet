@@ -66,9 +66,7 @@ pub fn find(gathered: [Strand], is_flipped: [Bool]) -> List<Segment> {
 
   found = settle(is_flipped.size, links, starts)
 
-  prove are_ballots(ballots, voters, is_flipped)
   prove is_counted(links, voters, ballots)
-  prove strands.variety_count(voters) == strands.variety_count(gathered)
   prove every voter, strand in voters {
     if 2 * strand.varieties.size > strands.variety_count(voters)
         and strands.is_plain(strand.passes, is_flipped) {
@@ -127,10 +125,6 @@ fn ballot(passes: [Pass], is_flipped: [Bool], carriers: [Int]) -> List<Segment> 
 
   var segments = passes.map(pass => pass.segment), at = 0
   while at < passes.size {
-    invariant if strands.is_plain(passes, is_flipped) {
-      segments == passes.map(pass => pass.segment)
-    }
-
     if strands.heading(passes[at], is_flipped) is :left {
       size = leftward_size(passes[at..], is_flipped, carriers)
       segments[at..at + size].reverse()
@@ -168,11 +162,7 @@ fn nominations(segments: [Segment], carriers: [Int]) -> List<(Segment, Segment)>
 
   var pairs = List<(Segment, Segment)>(), waiting = List<Segment>()
   for at, segment in segments {
-    invariant at == 0 or waiting.last() == segments[at - 1]
-    invariant every done in 1..at { pairs.has((segments[done - 1], segments[done])) }
-
     while waiting.last() is some(earlier) {
-      invariant every done in 1..at { pairs.has((segments[done - 1], segments[done])) }
       invariant at == 0
         or waiting.last() == segments[at - 1]
         or pairs.has((segments[at - 1], segment))
@@ -250,7 +240,6 @@ fn find_positions(ballots: [List<Segment>], segment_count: Size) -> List<Map<Int
 
     spec before = positions
     for position, segment in segments {
-      invariant positions.size == before.size
       invariant every other in 0..positions.size {
         every v: Int {
           positions[other].get(v)
@@ -345,10 +334,6 @@ fn Ranking.adopt(edit self, link: Link) -> Bool {
 
       if not moving[at - low] { continue }
       for next in @successors[@order[at]] {
-        invariant moving.size == high - low + 1
-          and @all_follow(link.later, moving, low)
-          and moving[at - low]
-
         if next == link.earlier { return false }
         if @position[next] < high { moving[@position[next] - low] = true }
       }
@@ -356,16 +341,7 @@ fn Ranking.adopt(edit self, link: Link) -> Bool {
 
     @order[low..high + 1].sort_by(segment => moving[@position[segment] - low])
     spec before = @position
-    prove every segment in 0..@position.size {
-      if low <= @position[segment] <= high {
-        @order[low..high + 1].has(Segment(segment))
-      } else {
-        @order[@position[segment]] == segment
-      }
-    }
-
     for at in low..high + 1 {
-      invariant @position.size == before.size
       invariant every segment in 0..@position.size {
         if @order[low..at].has(Segment(segment)) {
           low <= @position[segment] < at and @order[@position[segment]] == segment

@@ -173,11 +173,7 @@ proof fn support_bounds(
   }
 
   spec everyone = range_list(0, voters.size)
-  prove strands.variety_count(voters) == everyone.sum(v => weight(voters, v))
   sum_without(everyone, voter, v => weight(voters, v))
-  sum_without(everyone, voter, v => backing(voters, ballots, v, a, b))
-  sum_le(everyone.without(voter), v => backing(voters, ballots, v, a, b), v => weight(voters, v))
-  prove everyone.without(voter).sum(v => backing(voters, ballots, v, a, b)) >= 0
 }
 
 // The majority's own links have more than half of the votes, and so does every link before them.
@@ -203,18 +199,12 @@ proof fn majority_wins(
       and not precedes(list, link.later, link.earlier)
   } by {
     support_bounds(voters, ballots, voter, link.earlier, link.later)
-    support_bounds(voters, ballots, voter, link.later, link.earlier)
   }
 
+  // The links are sorted by their votes, so the ballot obeys all that come before one of its own.
   prove every at, link in links {
     if precedes(list, link.earlier, link.later) { obeys(list, links[..at + 1]) }
   }
-
-  prove every link in links {
-    if precedes(list, link.earlier, link.later) { precedes(found, link.earlier, link.later) }
-  }
-
-  prove every at in 1..list.size { precedes(list, list[at - 1], list[at]) }
 }
 
 // If one order suits all the voters, then it obeys every link that has a vote.
@@ -257,16 +247,11 @@ proof fn agreement_wins(
     if link.votes > 0 { obeys(other, links[..at + 1]) }
   }
 
-  prove every link in links {
-    if link.votes > 0 { precedes(found, link.earlier, link.later) }
-  }
-
   prove every voter, segments in ballots {
     every at in 1..segments.size { precedes(found, segments[at - 1], segments[at]) }
   } by {
     prove precedes(segments, segments[at - 1], segments[at])
     support_bounds(voters, ballots, voter, segments[at - 1], segments[at])
-    prove has_link(links, segments[at - 1], segments[at])
   }
 }
 

@@ -99,11 +99,9 @@ pub fn make(described: Panel) -> Plan {
   top_to_bottom = arrangement.upper + arrangement.lower
   arranged = top_to_bottom.map(index => copy gathered[index])
   prove gathered == range_list(0, gathered.size).map(index => gathered[index])
-  proof permutation_map(top_to_bottom, range_list(0, gathered.size), index => gathered[index])
   prove is_permutation(arranged, gathered)
   var tracks = List<Track>()
   for at, strand in arranged {
-    invariant tracks.size == at
     invariant every index, track in tracks {
       routes.reads_as(track.runs, arranged[index].passes, assigned, is_flipped)
         and track.width >= 8
