@@ -30,28 +30,51 @@ map can't be written.
 
 ## What's proved and what's tested
 
-These are proved of the steps that plan the map, for every input on which they finish:
+The program reads the file, makes a plan of what's in which column and at what height, and draws that.
 
-- Varieties share a strand exactly when their whole lists match, and none is left out.
+**These are proved of the finished plan,** for every panel on which it's finished:
+
+- Each variety is on exactly one strand. Varieties share a strand exactly when their whole lists
+  match, and a strand is thick exactly when it's shared.
+- A strand's route through the columns is unbroken, and gives back each of its varieties' exact
+  segments, directions and repeats.
 - A segment is flipped exactly when more than half of the passes through it run backward.
-- A strand's route through the columns is unbroken, and gives back its exact segments, directions and
-  repeats.
-- No variety has two segments in one column.
+- No variety has two segments in one column, and boxes in one column don't touch.
+- Wherever a strand crosses a column, it's wholly inside the box that it goes through. It's at least 6
+  pixels from every other box there, from every other strand, and from its own other crossings.
+- A list that more than half of the varieties have never goes left, unless it has a repeat or one of
+  its segments is shown the other way. If some order lets every strand run from left to right, with no
+  repeats, then they all do.
 
-One thing is proved of the drawing: however tall the map, a bend starts in the first third of the room
-for bends between two columns, and ends in the last third. That's what keeps a strand from arriving in
-a lane that another hasn't left yet. That no strand runs along another in the finished picture is only
-tested.
+Two things that those proofs rest on are checked on every run, and the program panics if either
+fails: that the order has each segment once and obeys the pairs that the vote settled, and that no
+segment or stretch of a strand was left without a place. That it doesn't panic is only tested.
 
-Reading the file, joining those steps together and the rest of turning the plan into pixels are only
-tested too. The tests follow each strand through the SVG's own shapes, and check that no straight part
-of a strand runs along another, on generated panels, on crowded ones and on one of a million passes.
-On all but the large ones they check that no strand grazes a box. On small panels with thick and thin
-strands, they check that two bends only touch if they cross. Saving whole or not at all, and never
-over the input, is tested too.
+**Two things are proved of the drawing:**
 
-The left-to-right order is only tested. It comes from a vote, so where the varieties disagree a lot it
-may not be the best that's possible. The strands read back exactly in any order.
+- However tall the map, a bend starts in the first third of the room for bends between two columns,
+  and ends in the last third. That keeps a strand from arriving in a lane that another hasn't left yet.
+- In a nest of turnarounds, the upright parts are clear of each other and of the column, and an outer
+  one doesn't start to turn before an inner one. Finding which belong in one nest is only tested.
+
+**One thing is proved of saving:** nothing is written but the map, and only after the input was read
+without a mistake and the check for overwriting it has passed. That check itself is only tested, and it
+can't know which file a pipe came from. Saving whole or not at all is tested too.
+
+**The rest is only tested:**
+
+- Reading the file, and the line number of each kind of mistake.
+- That the SVG shows the plan. The tests read it as a person would: the names at a strand's tips or in
+  the key, the line from its dot to its arrowhead, and the small arrows on the way. They check that each
+  strand gives back its list and grazes no box, that no straight part runs along another, and that two
+  bends or two turnarounds only touch if they cross. They do so on generated and crowded panels, on one
+  of 1,000 varieties and on one of a million passes.
+- That nothing covers a dot, an arrowhead or a name, on panels of up to 100 strands. A name's
+  width is an estimate, since the viewer picks the font.
+- The rest of the order: ties, strands that run wholly from right to left, and that only other
+  varieties' repeats can flip a segment against the majority. The order comes from a vote, so where the
+  varieties disagree a lot it may not be the best that's possible. The strands read back exactly in any
+  order.
 
 ## The code
 
@@ -65,3 +88,5 @@ may not be the best that's possible. The strands read back exactly in any order.
 | plan | Runs the steps above |
 | geometry | Places the columns, bends and turnarounds |
 | picture, legend, style | Write the SVG |
+| order_proofs, lane_proofs | Hold the terms and lemmas for those proofs |
+| samples, reader, collisions | Make panels for the tests, read the SVG back, and look for paint that meets |
