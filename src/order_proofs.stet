@@ -205,6 +205,14 @@ proof fn majority_wins(
   prove every at, link in links {
     if precedes(list, link.earlier, link.later) { obeys(list, links[..at + 1]) }
   }
+
+  // So the order obeys its links, and each two neighbors on it have one.
+  prove every link in links {
+    if precedes(list, link.earlier, link.later) { precedes(found, link.earlier, link.later) }
+  }
+
+  // Neighbors are in order on the ballot, so their link points its way.
+  prove every at in 1..list.size { precedes(list, list[at - 1], list[at]) }
 }
 
 // If one order suits all the voters, then it obeys every link that has a vote.
@@ -245,6 +253,11 @@ proof fn agreement_wins(
 
   prove every at, link in links {
     if link.votes > 0 { obeys(other, links[..at + 1]) }
+  }
+
+  // So the order that was found obeys those links too, and each two neighbors have one.
+  prove every link in links {
+    if link.votes > 0 { precedes(found, link.earlier, link.later) }
   }
 
   prove every voter, segments in ballots {
