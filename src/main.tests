@@ -44,6 +44,13 @@ test "a refused run leaves the input and an earlier map alone" with scenarios {
   })
 }
 
+test "a file that's piped in isn't overwritten" with scenarios {
+  with_tool(() => {
+    expect run_command("-o in", input: sample).exit_code == 2
+    expect read_file("in") == sample
+  })
+}
+
 test "whatever fails, the map is saved whole or not at all" with scenarios {
   with_tool(() => {
     write_file("map.svg", "earlier")
