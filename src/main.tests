@@ -1,5 +1,7 @@
 // These tests run the real main on a simulated machine.
+import random
 import server/scenarios { CommandResult, check_all_or_nothing, read_file, run_command, write_file }
+import ./samples { Lists }
 
 const sample = "# Two varieties\nCol-0: A B+ C D\nLer-0: A, C-, B-, D, D\n"
 
@@ -48,6 +50,42 @@ test "a file that's piped in isn't overwritten" with scenarios {
   with_tool(() => {
     expect run_command("-o in", input: sample).exit_code == 2
     expect read_file("in") == sample
+  })
+}
+
+// What a pipeline may do to a file on its way in.
+type Filter = unchanged | some_lines | reordered | joined_to_another
+
+fn filtered(lines: [Str], filter: Filter, edit rng: random.Rng) -> Text {
+  var kept = lines.map(line => "{line}")
+  match filter {
+    :unchanged => {}
+    :some_lines => kept = samples.thinned(kept, edit rng)
+    :reordered => rng.shuffle(edit kept)
+    :joined_to_another => kept.insert(0, "other: A B")
+  }
+
+  kept.join("\n")
+}
+
+test "a pipeline never replaces the file that it read, but does replace its earlier map" (
+  lists: Lists,
+  filter: Filter,
+  is_from_windows: Bool,
+  seed: u64,
+) with scenarios {
+  var rng = random.new(seed)
+  plain = samples.file(lists)
+  file = if is_from_windows { "\u{feff}{plain.replace("\n", "\r\n")}" } else { plain }
+  piped = filtered(plain.lines(), filter, edit rng)
+  with_tool(() => {
+    write_file("in", file)
+    expect run_command("-o in", input: piped).exit_code == 2
+    expect read_file("in") == file
+
+    expect run_command("in -o map.svg") == CommandResult {}
+    expect run_command("-o map.svg", input: piped) == CommandResult {}
+    expect read_file("map.svg") == run_command("", input: piped).stdout
   })
 }
 

@@ -32,7 +32,15 @@ cp in original
 ln -s in link
 expect_exit 2 "$PROGRAM" in --out link
 expect_exit 2 "$PROGRAM" --out in < in
+sort -r in | expect_exit 2 "$PROGRAM" --out link
+cat in | expect_exit 2 "$PROGRAM" /dev/stdin --out in
+{ read -r _; expect_exit 2 "$PROGRAM" --out in; } < in
 cmp original in
+
+# A pipeline can still send its map to a stream.
+echo earlier > log
+cat in | "$PROGRAM" --out /dev/stdout >> log
+{ echo earlier; cat printed; } | cmp log -
 
 expect_exit 2 "$PROGRAM" missing
 expect_text err 'no such file or folder'
