@@ -47,4 +47,5 @@
 - A shared strand's width grows with the square root of its varieties. If their names don't fit at its
   tips, the key lists them.
 - Colors are used again on a map of more than 156 strands, so go by the names at the tips.
+- When the input is piped, an `--out` file that has one of its lines is taken for the input, and refused.
 - The same input always gives the same map. A refused run leaves an earlier `--out` file as it was.

@@ -58,8 +58,9 @@ segment or stretch of a strand was left without a place. That it doesn't panic i
   one doesn't start to turn before an inner one. Finding which belong in one nest is only tested.
 
 **One thing is proved of saving:** nothing is written but the map, and only after the input was read
-without a mistake and the check for overwriting it has passed. That check itself is only tested, and it
-can't know which file a pipe came from. Saving whole or not at all is tested too.
+without a mistake and the check for overwriting it has passed. That check itself is only tested, and so
+is saving whole or not at all. The check can't protect a file from a pipeline that rewrites every line
+of it, or from the shell's own `>` or `>>`.
 
 **The rest is only tested:**
 

@@ -31,8 +31,18 @@ fn read_input(source: Path?) -> Input {
 }
 
 fn would_overwrite(input: Input, out: Path?) -> Bool {
-  (some(origin), some(path)) = (input.origin, out) else return false
-  origin.kind is :file and io.stat(path) is some(target) and target.is_same_file(origin)
+  path = out else return false
+  target = io.stat(path) else return false
+  if target.kind is not :file { return false }
+  if input.origin is some(origin) and origin.kind is :file { return target.is_same_file(origin) }
+
+  // A pipe doesn't say which file it came from, so go by what's in it.
+  share_a_line(input.bytes, io.read(path))
+}
+
+fn share_a_line(first: [u8], second: [u8]) -> Bool {
+  known = Set.of(panel.lines(first).map(line => copy line.trim()))
+  panel.lines(second).any(line => not line.trim().is_empty() and known.has(line.trim()))
 }
 
 fn path_of(file: cli.FileOrDash?) -> Path? { (try file).path() }

@@ -53,7 +53,7 @@ fn Problem.message(self) -> Text {
 
 pub fn parse(input: [u8]) -> Panel {
   var segments = Map<Text, Segment>(), names = Set<Text>(), varieties = List<Variety>()
-  for index, bytes in (input.strip_prefix("\u{feff}") else input).split('\n').list() {
+  for index, bytes in lines(input) {
     variety = parse_line(bytes, edit segments) catch problem {
       fail Error.bad_line(index + 1, problem)
     }
@@ -67,6 +67,11 @@ pub fn parse(input: [u8]) -> Panel {
 
   if varieties.is_empty() { fail Error.no_varieties }
   Panel { segment_names: segments.keys(), varieties }
+}
+
+// The file's lines, without its byte-order mark.
+pub fn lines(input: [u8]) -> List<[u8]> {
+  (input.strip_prefix("\u{feff}") else input).split('\n').list()
 }
 
 // Returns none for a line that's blank or only a comment.
