@@ -66,3 +66,11 @@ test "the line number counts every kind of line" (before: List<Filler>, after: L
 test "every list is read as it was written" (lists: Lists) {
   expect tidied(samples.file(lists)) == samples.file(lists).trim().replace("\n", "; ")
 }
+
+test "an invisible character doesn't turn a backward pass into a new segment" {
+  expect parse("x: A B-\ny: A B-\u{200b}") fails :bad_line(2, _)
+}
+
+test "the comment at the top of a joined file isn't a variety" {
+  expect tidied("\u{feff}x: A\n\u{feff}# batch: second run\ny: B") == "x: A; y: B"
+}
