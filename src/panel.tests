@@ -74,3 +74,34 @@ test "an invisible character doesn't turn a backward pass into a new segment" {
 test "the comment at the top of a joined file isn't a variety" {
   expect tidied("\u{feff}x: A\n\u{feff}# batch: second run\ny: B") == "x: A; y: B"
 }
+
+// A soft hyphen, zero-width spaces and joiners, a filler, a variation selector, a byte-order mark
+// and a tag.
+const invisibles = "\u{ad}\u{200b}\u{200c}\u{200d}\u{2060}\u{3164}\u{fe0f}\u{feff}\u{e0041}"
+
+test "a file is read as it looks, or else refused at the line with the invisible character" (
+  lists: Lists,
+) {
+  file = "# batch: one\n{samples.file(lists.first_items(2))}"
+  for at in 0..=file.size {
+    for invisible in invisibles.chars {
+      read_back = tidied("{file[..at]}{invisible}{file[at..]}") catch e {
+        expect e is :bad_line(number, _) and number == file[..at].count("\n") + 1
+        continue
+      }
+
+      expect read_back == tidied(file)
+    }
+  }
+}
+
+test "files that are joined are read as they are apart" (lists: Lists, has_comment: Bool) {
+  start = "\u{feff}{if has_comment { "# batch: one\n" } else { "" }}"
+  files = samples.file(lists).lines().map(line => "{start}{line}\r\n")
+  expect tidied(files.join("")) == files.map(file => tidied(file)).join("; ")
+}
+
+test "a variety's name keeps the invisible characters that its script needs" {
+  name = each("دم\u{200c}سیاه", "葛\u{e0100}城")
+  expect tidied("{name}: A") == "{name}: A"
+}
