@@ -34,6 +34,8 @@
 - A variety's name ends at the first colon. It may have spaces, and a run of them counts as one.
 - These are mistakes: a file with no varieties, a variety with no segments, a variety's name that's used
   twice, a control character, and text that isn't UTF-8.
+- So is an invisible character, such as a zero-width space. One is only allowed in a comment, in a
+  variety's name after a character that isn't ASCII, and as a byte-order mark at the start of any line.
 - So are the slips that would otherwise be drawn as a new segment: `-B`, `B--`, `B` followed by a
   typographic dash, and a word that ends in a colon.
 - The vote on the order is only on pairs that are neighbors in some variety, or would be without the

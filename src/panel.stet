@@ -20,6 +20,7 @@ pub data Panel { segment_names: List<Text>, varieties: List<Variety> }
 pub type Problem =
   | not_utf8
   | control_character
+  | invisible(Char)
   | no_colon
   | no_name
   | no_segments(variety: Text)
@@ -41,6 +42,7 @@ fn Problem.message(self) -> Text {
   match self {
     :not_utf8 => "the text isn't UTF-8"
     :control_character => "the line has a control character"
+    :invisible(c) => "the line has an invisible character, U+{Int(c).hex(4).upper_ascii()}"
     :no_colon => "expected a name, a colon and segments, as in 'Col-0: A B- C'"
     :no_name => "expected a variety's name before the colon"
     :no_segments(variety) => "'{variety}' has no segments"
@@ -69,9 +71,9 @@ pub fn parse(input: [u8]) -> Panel {
   Panel { segment_names: segments.keys(), varieties }
 }
 
-// The file's lines, without its byte-order mark.
+// Any line may start with a byte-order mark, since the input may be several files joined together.
 pub fn lines(input: [u8]) -> List<[u8]> {
-  (input.strip_prefix("\u{feff}") else input).split('\n').list()
+  input.split('\n').list().map(line => line.strip_prefix("\u{feff}") else line)
 }
 
 // Returns none for a line that's blank or only a comment.
@@ -83,6 +85,7 @@ fn parse_line(bytes: [u8], edit segments: Map<Text, Segment>) -> Variety? {
 
   line = unicode.trim(without_comment(whole))
   if line.is_empty() { return none }
+  if stray_invisible(line) is some(c) { fail Problem.invisible(c) }
 
   (before, some(list)) = line.cut(':') else fail Problem.no_colon
   name = unicode.words(before).join(" ")
@@ -108,6 +111,22 @@ fn without_comment(line: Str) -> Str {
   }
 
   line
+}
+
+// An invisible character would hide a sign or a #, or make two names differ that look the same. But
+// a variety's name may have one after a character that isn't ASCII, as some scripts need.
+fn stray_invisible(line: Str) -> Char? {
+  var is_in_name = true, is_allowed = false
+  for c in line.chars {
+    if c == ':' { is_in_name = false }
+    if not unicode.is_default_ignorable(c) {
+      is_allowed = is_in_name and c > '\u{7f}' and not c.is_space()
+    } else if not is_allowed {
+      return c
+    }
+  }
+
+  none
 }
 
 // A slip such as `-B` or `B–` is refused, since it would be drawn as a new segment, read forward.

@@ -68,7 +68,9 @@ test "every list is read as it was written" (lists: Lists) {
 }
 
 test "an invisible character doesn't turn a backward pass into a new segment" {
-  expect parse("x: A B-\ny: A B-\u{200b}") fails :bad_line(2, _)
+  expect parse("x: A B-\ny: A B-\u{200b}") fails e
+    and e.message() == "line 2: the line has an invisible character, U+200B"
+  expect parse("Ω: Ω\u{200d}") fails :bad_line(1, :invisible(_))
 }
 
 test "the comment at the top of a joined file isn't a variety" {
