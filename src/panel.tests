@@ -107,3 +107,8 @@ test "a variety's name keeps the invisible characters that its script needs" {
   name = each("دم\u{200c}سیاه", "葛\u{e0100}城")
   expect tidied("{name}: A") == "{name}: A"
 }
+
+test "a comment can follow a comma or the name's colon" {
+  expect tidied("x: A,B,#was C") == "x: A B"
+  expect parse("x:#not sequenced yet") fails :bad_line(1, :no_segments("x"))
+}
