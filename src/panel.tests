@@ -112,3 +112,12 @@ test "a comment can follow a comma or the name's colon" {
   expect tidied("x: A,B,#was C") == "x: A B"
   expect parse("x:#not sequenced yet") fails :bad_line(1, :no_segments("x"))
 }
+
+test "a # begins a comment wherever a segment's name could begin, and nowhere else" (lists: Lists) {
+  for separator in [" ", "\t", "\u{a0}", ",", ", ", " ,"] {
+    names = lists[0].map(word => "{word.letter.name}:#1")
+    line = "x,#2:{names.join(separator)}"
+    expect tidied("{line}{separator}#3 y: -B") == "x,#2: {names.join(" ")}"
+    expect parse("x:{separator}#3 A") fails :bad_line(1, :no_segments("x"))
+  }
+}
