@@ -102,12 +102,14 @@ fn parse_line(bytes: [u8], edit segments: Map<Text, Segment>) -> Variety? {
   Variety { name, passes }
 }
 
-// A # inside a word is part of a name, as in the pangenome style `Col-0#1#chr4`.
+// A # inside a word is part of a name, as in the pangenome style `Col-0#1#chr4`. A word starts
+// after a space, the name's colon, or a comma in the list.
 fn without_comment(line: Str) -> Str {
-  var starts_word = true
+  var starts_word = true, is_in_list = false
   for (at, c) in unicode.char_indices(line) {
     if c == '#' and starts_word { return line[..at] }
-    starts_word = c.is_space()
+    starts_word = c.is_space() or c == if is_in_list { ',' } else { ':' }
+    if c == ':' { is_in_list = true }
   }
 
   line
