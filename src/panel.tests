@@ -121,3 +121,7 @@ test "a # begins a comment wherever a segment's name could begin, and nowhere el
     expect parse("x:{separator}#3 A") fails :bad_line(1, :no_segments("x"))
   }
 }
+
+test "a typographic dash before a name is a slip too" {
+  expect parse("x: A –B") fails :bad_line(1, :odd_dash("–B"))
+}
