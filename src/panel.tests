@@ -125,3 +125,18 @@ test "a # begins a comment wherever a segment's name could begin, and nowhere el
 test "a typographic dash before a name is a slip too" {
   expect parse("x: A –B") fails :bad_line(1, :odd_dash("–B"))
 }
+
+// Hyphens, dashes and minus signs, with their small, full-width and long forms.
+const dashes = "‐‑‒–—―−﹘﹣－⸺⸻"
+
+test "no dash at either end of a name makes a new segment, but one inside it is kept" {
+  for dash in dashes.chars {
+    for sign in ["", "+", "-"] {
+      for word in ["{dash}B{sign}", "B{dash}{sign}", "{dash}{sign}"] {
+        expect parse("x: A {word} C") fails :bad_line(1, :odd_dash(_))
+      }
+    }
+
+    expect tidied("x: 10{dash}20-") == "x: 10{dash}20-"
+  }
+}
