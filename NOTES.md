@@ -36,8 +36,8 @@
   twice, a control character, and text that isn't UTF-8.
 - So is an invisible character, such as a zero-width space. One is only allowed in a comment, in a
   variety's name after a character that isn't ASCII, and as a byte-order mark at the start of any line.
-- So are the slips that would otherwise be drawn as a new segment: `-B`, `B--`, `B` followed by a
-  typographic dash, and a word that ends in a colon.
+- So are the slips that would otherwise be drawn as a new segment: `-B`, `B--`, a typographic dash
+  before or after a name, and a word that ends in a colon.
 - The vote on the order is only on pairs that are neighbors in some variety, or would be without the
   rarer segments between them. Every variety that has both segments then votes.
 - In the vote on the order, a repeated segment counts where the variety first has it, and a reversed

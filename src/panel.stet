@@ -48,7 +48,7 @@ fn Problem.message(self) -> Text {
     :no_segments(variety) => "'{variety}' has no segments"
     :name_taken(variety) => "there's already a variety called '{variety}'"
     :stray_sign(word) => "in '{word}', expected a segment's name and then at most one + or -"
-    :odd_dash(word) => "'{word}' ends in a dash, but only a plain - means backward"
+    :odd_dash(word) => "'{word}' has a dash, but only a plain - after the name means backward"
     :second_name(word) => "'{word}' looks like another variety, which needs its own line"
   }
 }
@@ -143,10 +143,13 @@ fn parse_word(word: Str) -> (Str, Direction) {
   (some(first), some(last)) =
     (characters.first(), characters.last()) else fail Problem.stray_sign(word)
   if first is '+' | '-' or last is '+' | '-' { fail Problem.stray_sign(word) }
-  if last is '\u{2010}'..='\u{2015}' | '\u{2212}' | '\u{ff0d}' { fail Problem.odd_dash(word) }
+  if is_dash(first) or is_dash(last) { fail Problem.odd_dash(word) }
   if last == ':' { fail Problem.second_name(word) }
   (name, direction)
 }
+
+// Unicode counts its minus sign as a symbol.
+fn is_dash(c: Char) -> Bool { unicode.category(c) is :dash_punctuation or c == '\u{2212}' }
 
 // Writes the passes as a file would, as in "A C- B- D".
 pub fn Panel.spell(self, passes: [Pass]) -> Text {
