@@ -158,6 +158,11 @@ test "a thin strand stays clear of a very thick one that bends beside it" {
   expect pinches(lines(svg_of(file))) == []
 }
 
+test "two thick strands stay apart as they climb over a stack of boxes" {
+  file = samples.with_copies([(14, "A C D"), (18, "A C E"), (2, "A B B C D"), (15, "A Y C E")])
+  expect pinches(lines(svg_of(file))) == []
+}
+
 test "strands of any thickness only touch on a bend if they cross" (seed: u64) {
   expect_readable(samples.lopsided_family(seed))
 }
