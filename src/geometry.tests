@@ -1,7 +1,7 @@
 import ./collisions
 import ./panel
 import ./reader { Line }
-import ./samples
+import ./samples { Lists }
 
 // Every column is 40 wide, and every label 30.
 fn spread_out(text: Str) -> Geometry {
@@ -51,7 +51,7 @@ test "two neighbors stay apart on a slope, whatever their thickness and its heig
   counts = [1, 2, 13, 14, 15, 18, 22, 100, 900]
   file = samples.with_copies([(each(counts), "A B"), (each(counts), "A B C")])
   level = plan.make(panel.parse(file))
-  for rise in [1, 9, 30, 60, 80, 97, 104, 125, 160, 300, 700, 2000] {
+  for rise in List.filled_by(200, at => at + 1) + [300, 700, 2000] {
     for sign in [1, -1] {
       var made = copy level
       for edit levels in made.heights.levels { levels[0] = levels[1] + sign * rise }
@@ -67,6 +67,25 @@ test "two neighbors stay apart on a slope, whatever their thickness and its heig
       expect collisions.pinches(drawn) == []
     }
   }
+}
+
+// The plan's origin is arbitrary, so what holds of a slope at one height has to hold at any.
+test "moving a plan up or down moves nothing sideways" (lists: Lists, shift: u8) {
+  level = plan.make(panel.parse(samples.with_copies(lists.map(words => {
+    ([1, 14, 15, 18][words.size % 4], samples.spell(words))
+  }))))
+
+  var moved = copy level
+  for edit levels in moved.heights.levels {
+    for edit y in levels { y += Int(shift) - 128 }
+  }
+
+  expect xs_of(moved) == xs_of(level)
+}
+
+fn xs_of(made: Plan) -> List<Int> {
+  found = spread(made, List.filled(made.column_count, 40), List.filled(made.tracks.size, 30))
+  found.outlines.flat_map(outline => reader.pieces(outline.path()).map(piece => piece.to_x))
 }
 
 test "only a reversed pass gets three arrows" {
