@@ -87,6 +87,9 @@ pub fn spread(made: Plan, column_widths: [Int], label_widths: [Int]) -> Geometry
 // middles.
 type Bends { rise: Int, widest: Int, highest: Int, lowest: Int }
 
+// It rounds the same way on both sides of 0, so that two neighbors' middles keep their distance.
+fn halfway(a: Int, b: Int) -> Int { (a + b).floor_div(2) }
+
 // The width of each bend, which keeps the steepest one gentle, and a thick one from creasing. In a
 // tall gap it grows until the whole stagger is at most half of it. Cutting the stagger short
 // instead would let neighbors pinch together.
@@ -111,14 +114,14 @@ fn Bends.width(self) -> Int { @length() + @stagger(@lowest - @highest) }
 // The two ends of the bend between these heights, in a zone that starts at `x`.
 fn Bends.place(self, x: Int, left_y: Int, right_y: Int) -> (Point, Point) {
   require @rise >= 0 and @widest >= 0
-  require @highest <= (left_y + right_y) / 2 <= @lowest
+  require @highest <= halfway(left_y, right_y) <= @lowest
 
   // Every bend stays in the zone, and spans its middle third. So a strand has left its lane well
   // before any other arrives at that height, and their level parts can't meet.
   claim x <= result.0.x <= x + @width() / 3
   claim x + @width() - @width() / 3 <= result.1.x <= x + @width()
 
-  middle = (left_y + right_y) / 2
+  middle = halfway(left_y, right_y)
   start = x + @stagger(if left_y < right_y { @lowest - middle } else { middle - @highest })
   (Point { x: start, y: left_y }, Point { x: start + @length(), y: right_y })
 }
@@ -131,7 +134,7 @@ fn find_bends(made: Plan) -> Map<Int, Bends> {
     for at in 1..track.runs.size {
       (run, rise) = (track.runs[at], (levels[at] - levels[at - 1]).abs())
       if rise == 0 or run.heading() != track.runs[at - 1].heading() { continue }
-      middle = (levels[at] + levels[at - 1]) / 2
+      middle = halfway(levels[at - 1], levels[at])
       first = Bends { rise, widest: track.width, highest: middle, lowest: middle }
       edit bends = found.get_or_insert(run.from, first)
       bends.rise = max(bends.rise, rise)
