@@ -14,7 +14,14 @@ pub fn Run.heading(self) -> Heading {
 
 pub fn Run.is_reversed_pass(self) -> Bool { @through is not none and @heading() is :left }
 
-pub fn Run.columns(self) -> Span { Span { start: min(@from, @to), end: max(@from, @to) } }
+pub fn Run.columns(self) -> Span {
+  // It has exactly the columns that lie between the run's two ends. The claims on lanes rely on it.
+  claim every column: Int {
+    (result.start <= column < result.end) == ((@from <= column) != (@to <= column))
+  }
+
+  Span { start: min(@from, @to), end: max(@from, @to) }
+}
 
 // The columns from `start` up to `end`, which is left out.
 pub data Span { start: Int, end: Int }
