@@ -1,9 +1,18 @@
 # Notes
 
 ## Open questions about the spec
+- **Should the vote give way to an order that most varieties follow?** Here it doesn't. With
+  `x: B A D C E`, `y: A B C D E` and `z: B C D E`, y and z follow one order. But only x and y have both A
+  and B, and x wins that tie, so only z runs straight. The vote missed such an order on 39 of 3,296 small
+  generated panels that had one. Always finding it would take a search that's too slow for large panels.
+- **How far does rule 8 go?** Here `strandmap in >> in` adds the map to the input, and a pipeline that
+  rewrites every line of `in` may save over it. Refusing an `--out` file that isn't an SVG would stop the
+  second, but would also refuse runs that work today.
+- **Should punctuation in a name be refused?** Here it isn't. `x: A; B-; C` has a segment called `B-;`,
+  read forward, and `a, b: A` is one variety, whose label looks like that of two.
 - **Does a very shallow crossing count as running along?** Here it counts as a crossing. All the bends
   between two columns are as long as the steepest needs, so on a tall map two neighbors that swap
-  places can take hundreds of pixels to do it, and over a thousand on some panels of 120 varieties.
+  places can take 500 pixels to do it on a panel of 30 varieties, and 2,500 on one of 120.
 - **In rule 4, may a variety win a tie on two segments that aren't neighbors in its list?** Here it
   may not, since it doesn't put that pair to the vote. With `x: A X B`, `y: B A`, `p: X A` and `q: X A`,
   A and B tie, and y wins although x is earlier. If x won, y would turn around too. On 1,200 generated

@@ -24,8 +24,8 @@ map can't be written.
   to repeat one, and turns around to reverse one. In a browser, point at a strand to see its list.
 - A strand that travels with a box's arrow reads that segment forward. A dashed amber box is flipped,
   so its arrow points left.
-- A thick strand is several varieties with the same list. Strands that share a rearrangement are laid
-  side by side where they can be.
+- A thick strand is several varieties with the same list. Strands are grouped by their most widely
+  shared rearrangement, so two that share a rarer one may lie apart.
 - Strands cross, but never merge or fork. On a tall map a crossing can be long and shallow.
 
 ## What's proved and what's tested
@@ -57,14 +57,15 @@ segment or stretch of a strand was left without a place. That it doesn't panic i
 - In a nest of turnarounds, the upright parts are clear of each other and of the column, and an outer
   one doesn't start to turn before an inner one. Finding which belong in one nest is only tested.
 
-**One thing is proved of saving:** nothing is written but the map, and only after the input was read
-without a mistake and the check for overwriting it has passed. That check itself is only tested, and so
-is saving whole or not at all. The check can't protect a file from a pipeline that rewrites every line
-of it, or from the shell's own `>` or `>>`.
+**One thing is proved of saving:** no file is written until the input has been read without a mistake,
+and that file has passed the check that it isn't the input. The check itself is only tested, and so is
+saving the map whole or not at all. The check can't protect a file from a pipeline that rewrites every
+line of it, or from the shell's own `>` or `>>`.
 
 **The rest is only tested:**
 
 - Reading the file, and the line number of each kind of mistake.
+- That alternatives do get stacked, and that related strands lie side by side.
 - That the SVG shows the plan. The tests read it as a person would: the names at a strand's tips or in
   the key, the line from its dot to its arrowhead, and the small arrows on the way. They check that each
   strand gives back its list and grazes no box, that no straight part runs along another, and that two
@@ -73,9 +74,9 @@ of it, or from the shell's own `>` or `>>`.
 - That nothing covers a dot, an arrowhead or a name, on panels of up to 100 strands. A name's
   width is an estimate, since the viewer picks the font.
 - The rest of the order: ties, strands that run wholly from right to left, and that only other
-  varieties' repeats can flip a segment against the majority. The order comes from a vote, so where the
-  varieties disagree a lot it may not be the best that's possible. The strands read back exactly in any
-  order.
+  varieties' repeats can flip a segment against the majority. The order comes from a vote, so unless
+  most varieties have the very same list, it can miss an order that most of them follow. The strands
+  read back exactly in any order.
 
 ## The code
 
