@@ -25,7 +25,7 @@ test "in a circle, the pair that the fewest varieties agree on gives way" {
   expect ordered(file) == ["B C A", "C A B", "A B C"][counts.find(1) else panic("one is weakest")]
 }
 
-// See the open question in NOTES.md. With X A B, y would turn around as well as x.
+// See rule 4 in NOTES.md. With X A B, y would turn around as well as x.
 test "a tie on a pair goes to a variety that has the two as neighbors" {
   expect ordered("x: A X B\ny: B A\np: X A\nq: X A") == "X B A"
 }
