@@ -1,5 +1,6 @@
 // A slow, plain version of the report, written from its rules in NOTES.md. It works on words such as
 // "B-", and shares no code with the program.
+import ./samples
 
 // Step 1. Each pair is a position in the reference and one in the variety.
 pub fn matches(reference: [Text], variety: [Text]) -> List<(Int, Int)> {
@@ -24,4 +25,64 @@ pub fn matches(reference: [Text], variety: [Text]) -> List<(Int, Int)> {
   }
 
   found
+}
+
+pub data Change { position: Int, kind: Text, from: List<Text>, to: List<Text> }
+
+// A stretch of the reference that has `position` passes before it, and a stretch of the variety.
+type Gap { position: Int, from: List<Text>, to: List<Text> }
+
+pub fn changes(reference: [Text], variety: [Text]) -> List<Change> {
+  whole = Gap { position: 0, from: reference, to: variety }
+  split(whole).flat_map(gap => explain(gap, reference, variety))
+}
+
+// What's left around the matches, even where that's nothing.
+fn split(whole: Gap) -> List<Gap> {
+  pairs = [(-1, -1)] + matches(whole.from, whole.to) + [(whole.from.size, whole.to.size)]
+  List.filled_by(pairs.size - 1, at => {
+    ((i, j), (next_i, next_j)) = (pairs[at], pairs[at + 1])
+    Gap {
+      position: whole.position + i + 1,
+      from: whole.from[i + 1..next_i],
+      to: whole.to[j + 1..next_j],
+    }
+  })
+}
+
+// Steps 2 and 3.
+fn explain(gap: Gap, reference: [Text], variety: [Text]) -> List<Change> {
+  if gap.from.all(word => passes_through(gap.to, word) == 0) {
+    return one_change(gap, reference, variety)
+  }
+
+  pieces = split(Gap { ..gap, to: samples.from_other_end(gap.to) })
+  (first, last) = (pieces[0], pieces[pieces.size - 1])
+  position = first.position + first.from.size
+  from = reference[position..last.position]
+  [Change { position, kind: "inversion", from, to: samples.from_other_end(from) }]
+    + pieces[1..pieces.size - 1].flat_map(inner => one_change(inner, reference, variety))
+    + explain(Gap { ..first, to: samples.from_other_end(last.to) }, reference, variety)
+    + explain(Gap { ..last, to: samples.from_other_end(first.to) }, reference, variety)
+}
+
+fn one_change(gap: Gap, reference: [Text], variety: [Text]) -> List<Change> {
+  var words = Set<Text>()
+  for word in gap.from {
+    (had, has) = (passes_through(reference, word), passes_through(variety, word))
+    words.add(if has < had { "deletion" } else { "move" })
+  }
+
+  for word in gap.to {
+    (had, has) = (passes_through(reference, word), passes_through(variety, word))
+    words.add(if had == 0 { "insertion" } else if has > had { "repeat" } else { "move" })
+  }
+
+  if words.is_empty() { return [] }
+  [Change { position: gap.position, kind: words.keys().sorted().join("+"), from: gap.from, to: gap.to }]
+}
+
+// How many of the list's passes go through the word's segment, either way.
+fn passes_through(list: [Text], word: Str) -> Int {
+  list.count(other => other.trim_suffix("-") == word.trim_suffix("-"))
 }

@@ -86,6 +86,26 @@ fn mutated(words: [Text], edit rng: random.Rng) -> List<Text> {
   }
 }
 
+// A list after up to six changes, each to a stretch of any length. They may overlap or touch.
+pub fn rearranged(words: [Text], edit rng: random.Rng) -> List<Text> {
+  var list = copy words
+  for _ in 0..rng.below(7) {
+    start = rng.below(list.size)
+    end = rng.between(start + 1, list.size)
+    (before, stretch, after) = (list[..start], list[start..end], list[end..])
+    changed = match rng.below(5) {
+      0 => before + from_other_end(stretch) + after
+      1 => before + stretch.map(word => turned(word)) + after
+      2 => before + after + stretch
+      else => mutated(list, edit rng)
+    }
+
+    if not changed.is_empty() { list = changed }
+  }
+
+  list
+}
+
 // Up to 40 segments in any order, each once and read either way.
 pub fn any_list(edit rng: random.Rng) -> List<Text> {
   var words = List.filled_by(rng.between(2, 40), number => "s{number}{["", "-"][rng.below(2)]}")

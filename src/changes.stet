@@ -1,0 +1,123 @@
+// Finds how a variety's list differs from a reference's.
+import ./matching
+import ./panel { Pass, Segment }
+
+// These are in alphabetical order.
+pub type Word = deletion | insertion | inversion | move | repeat
+
+// `from` is the reference's stretch, which has `position` passes before it, and `to` replaces it.
+pub data Change { position: Size, kind: List<Word>, from: List<Pass>, to: List<Pass> }
+
+// A stretch of the reference, `from`, and a stretch of the variety, `to`. The ends are exclusive.
+type Region { from_start: Size, from_end: Size, to_start: Size, to_end: Size }
+
+// How many passes each whole list makes through each of its segments.
+type Counts { reference: Map<Segment, Int>, variety: Map<Segment, Int> }
+
+// The changes are in no particular order.
+pub fn find(reference: [Pass], variety: [Pass]) -> List<Change> {
+  counts = Counts { reference: count_passes(reference), variety: count_passes(variety) }
+  var changes = List<Change>()
+  for gap in find_gaps(reference, variety) {
+    inversions = find_inversions(gap, reference, variety)
+    for rest in gap.without(inversions) {
+      changes.push(counts.replacement(rest.from_start, rest.from(reference), rest.to(variety)))
+    }
+
+    for inversion in inversions {
+      (position, from) = (inversion.from_start, inversion.from(reference))
+      changes.push(Change { position, kind: [:inversion], from, to: turned(from) })
+
+      // This finds the same matches that gave the inversion its ends.
+      to = turned(inversion.to(variety))
+      for inner in find_gaps(from, to) {
+        changes.push(
+          counts.replacement(position + inner.from_start, inner.from(from), inner.to(to))
+        )
+      }
+    }
+  }
+
+  changes
+}
+
+fn find_gaps(reference: [Pass], variety: [Pass]) -> List<Region> {
+  whole = Region { from_start: 0, from_end: reference.size, to_start: 0, to_end: variety.size }
+  whole.without(matching.longest(reference, variety).map(pair => Region {
+    from_start: pair.reference,
+    from_end: pair.reference + 1,
+    to_start: pair.variety,
+    to_end: pair.variety + 1,
+  }))
+}
+
+// Returns a gap's inversions from left to right.
+fn find_inversions(gap: Region, reference: [Pass], variety: [Pass]) -> List<Region> {
+  var inversions = List<Region>(), waiting: List<Region> = [gap]
+  while waiting.pop() is some(region) {
+    // A gap has no equal passes, so any segment that its stretches share makes a match here.
+    matches = matching.longest(region.from(reference), turned(region.to(variety)))
+    (some(first), some(last)) = (matches.first(), matches.last()) else continue
+    inversion = Region {
+      from_start: region.from_start + first.reference,
+      from_end: region.from_start + last.reference + 1,
+      to_start: region.to_end - last.variety - 1,
+      to_end: region.to_end - first.variety,
+    }
+
+    inversions.push(inversion)
+    waiting.append(region.without([inversion]))
+  }
+
+  inversions.sorted_by(inversion => inversion.from_start)
+}
+
+fn Region.from(self, reference: [Pass]) -> [Pass] { reference[@from_start..@from_end] }
+fn Region.to(self, variety: [Pass]) -> [Pass] { variety[@to_start..@to_end] }
+fn Region.is_empty(self) -> Bool { @from_start == @from_end and @to_start == @to_end }
+
+// What's left before, between and after the parts, which go from left to right.
+fn Region.without(self, parts: [Region]) -> List<Region> {
+  var pieces = List<Region>(), rest = self
+  for part in parts {
+    before = Region { ..rest, from_end: part.from_start, to_end: part.to_start }
+    if not before.is_empty() { pieces.push(before) }
+    rest = Region { ..rest, from_start: part.from_end, to_start: part.to_end }
+  }
+
+  if not rest.is_empty() { pieces.push(rest) }
+  pieces
+}
+
+// The same passes read from their other end, so that `B C-` becomes `C B-`.
+fn turned(passes: [Pass]) -> List<Pass> {
+  passes.reversed().map(pass => {
+    Pass { ..pass, direction: if pass.direction is :forward { :backward } else { :forward } }
+  })
+}
+
+fn count_passes(passes: [Pass]) -> Map<Segment, Int> {
+  var counts = Map<Segment, Int>()
+  for pass in passes { counts.increment(pass.segment) }
+  counts
+}
+
+// A change that isn't an inversion.
+fn Counts.replacement(self, position: Size, from: [Pass], to: [Pass]) -> Change {
+  earned = from.map(pass => @taken_out(pass.segment)) + to.map(pass => @put_in(pass.segment))
+  Change { position, kind: Word.all.filter(word => earned.has(word)), from, to }
+}
+
+fn Counts.taken_out(self, segment: Segment) -> Word {
+  if @surplus(segment) < 0 { :deletion } else { :move }
+}
+
+fn Counts.put_in(self, segment: Segment) -> Word {
+  if not @reference.has(segment) { return :insertion }
+  if @surplus(segment) > 0 { :repeat } else { :move }
+}
+
+// How many more passes the variety has than the reference.
+fn Counts.surplus(self, segment: Segment) -> Int {
+  (@variety.get(segment) else 0) - (@reference.get(segment) else 0)
+}

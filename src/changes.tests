@@ -1,0 +1,74 @@
+import random
+import ./model
+import ./panel
+import ./samples { Words }
+
+// Each change as in "1 inversion: B C > C- B-", by position.
+fn found(reference: Str, variety: Str) -> Text {
+  described = panel.parse("r: {reference}\nv: {variety}")
+  changes = find(described.varieties[0].passes, described.varieties[1].passes)
+  lines = changes.sorted_by(change => (change.position, change.from.size)).map(change => {
+    kind = change.kind.map(word => word.name).join("+")
+    line(change.position, kind, described.spell(change.from), described.spell(change.to))
+  })
+
+  lines.join("; ")
+}
+
+fn line(position: Int, kind: Str, from: Str, to: Str) -> Text {
+  "{position} {kind}: {from} > {to}".words().list().join(" ")
+}
+
+test found {
+  "A B C", "A B C"           => ""
+  "A B C", "A C"             => "1 deletion: B >"
+  "A B C", "A B C X"         => "3 insertion: > X"
+  "A B C", "X"               => "0 deletion+insertion: A B C > X"
+  "A B C", "A B B C"         => "2 repeat: > B"
+  "A B C", "A B C A-"        => "3 repeat: > A-"
+  "A B C", "B C A-"          => "0 move: A >; 3 move: > A-"
+
+  // The words go by the whole lists, so a segment that's moved and repeated earns both.
+  "A B C", "B C A A"         => "0 move: A >; 3 repeat: > A A"
+  "A A B C D", "B C D A"     => "0 deletion: A A >; 5 move: > A"
+
+  "A B C D", "A C- B- D"     => "1 inversion: B C > C- B-"
+  "A B C D", "A B- C- D"     => "1 inversion: B > B-; 2 inversion: C > C-"
+  "A B C", "X C- B- A- Y"    => "0 insertion: > X; 0 inversion: A B C > C- B- A-; 3 insertion: > Y"
+  "A B", "B- Y X- A-"        => "0 inversion: A B > B- A-; 1 insertion: > X Y-"
+  "A B C", "C- A-"           => "0 inversion: A B C > C- B- A-; 1 deletion: B >"
+  "A B C", "A- X C-"         => "0 inversion: A > A-; 1 deletion+insertion: B > X; 2 inversion: C > C-"
+  "A", "A- A-"               => "0 repeat: > A-; 0 inversion: A > A-"
+  "A B C D E", "A D- C B- E" => "1 move: B > D-; 3 move: D > B-"
+}
+
+fn expect_as_model(reference: [Text], variety: [Text]) {
+  changes = model.changes(reference, variety)
+  lines = changes.sorted_by(change => (change.position, change.from.size)).map(change => {
+    line(change.position, change.kind, change.from.join(" "), change.to.join(" "))
+  })
+
+  expect found(reference.join(" "), variety.join(" ")) == lines.join("; ")
+}
+
+test "it agrees with the model on lists with many repeats" (reference: Words, variety: Words) {
+  expect_as_model(
+    reference.map(word => samples.spell([word])),
+    variety.map(word => samples.spell([word])),
+  )
+}
+
+test "it agrees with the model on rearranged lists" (seed: u64) {
+  var rng = random.new(seed)
+  ancestor = samples.any_list(edit rng)
+  reference = if rng.below(2) == 0 { ancestor } else { samples.rearranged(ancestor, edit rng) }
+  expect_as_model(reference, samples.rearranged(reference, edit rng))
+}
+
+// No pass matches until the variety is turned, so the whole of each list is one gap.
+test "it agrees with the model on a gap that's full of inversions" (seed: u64) {
+  var rng = random.new(seed)
+  reference = List.filled_by(rng.between(1, 30), at => "s{at + rng.below(3)}")
+  variety = samples.rearranged(reference, edit rng).map(word => "{word.trim_suffix("-")}-")
+  expect_as_model(reference, variety)
+}
