@@ -16,6 +16,8 @@ type Counts { reference: Map<Segment, Int>, variety: Map<Segment, Int> }
 
 // The changes are in no particular order.
 pub fn find(reference: [Pass], variety: [Pass]) -> List<Change> {
+  claim applied(result, reference) == variety
+
   counts = Counts { reference: count_passes(reference), variety: count_passes(variety) }
   var changes = List<Change>()
   for gap in find_gaps(reference, variety) {
@@ -38,7 +40,46 @@ pub fn find(reference: [Pass], variety: [Pass]) -> List<Change> {
     }
   }
 
+  if applied(changes, reference) != variety { panic("the changes give back the variety's list") }
   changes
+}
+
+// Makes the other changes to the reference, and then turns the inversions. Returns none if the
+// changes don't fit the reference.
+pub fn applied(changes: [Change], reference: [Pass]) -> List<Pass>? {
+  in_order = changes.sorted_by(change => (change.position, change.from.size))
+  for change in in_order {
+    if reference.slice(change.position, change.position + change.from.size) != change.from {
+      return none
+    }
+  }
+
+  // `landings` says where each of the reference's passes is in the list, unless it was taken out.
+  var list = List<Pass>(), landings = List<Size?>()
+  for change in in_order.filter(each => each.kind != [:inversion]) {
+    keep(try reference.slice(landings.size, change.position), edit list, edit landings)
+    list.extend(change.to)
+    landings.grow_by(change.from.size, none)
+  }
+
+  keep(reference[landings.size..], edit list, edit landings)
+
+  // An inversion goes from its own first pass to its last, so what's put in at an edge is outside.
+  for change in in_order.filter(each => each.kind == [:inversion]) {
+    if change.from.is_empty() or change.to != turned(change.from) { return none }
+    start = try landings[change.position]
+    end = (try landings[change.position + change.from.size - 1]) + 1
+    for offset, pass in turned(list[start..end]) { list[start + offset] = pass }
+  }
+
+  list
+}
+
+fn keep(passes: [Pass], edit list: List<Pass>, edit landings: List<Size?>) {
+  for pass in passes {
+    landings.push(list.size)
+    list.push(pass)
+  }
 }
 
 fn find_gaps(reference: [Pass], variety: [Pass]) -> List<Region> {

@@ -72,3 +72,41 @@ test "it agrees with the model on a gap that's full of inversions" (seed: u64) {
   variety = samples.rearranged(reference, edit rng).map(word => "{word.trim_suffix("-")}-")
   expect_as_model(reference, variety)
 }
+
+// What the changes make of "A B C D". Each is written as in "1 inversion: B C > C- B-".
+fn made(text: Str) -> Text {
+  described = panel.parse("r: A B C D\nothers: X Y")
+  changes = text.split(';').map(written => {
+    (head, some(body)) = written.cut(':') else panic("a change has a colon")
+    (from, some(to)) = body.cut('>') else panic("a change has an arrow")
+    [position, kind] = head.words().list() else panic("a change has a position and a kind")
+    Change {
+      position: position.to_int() else panic("a position is a number"),
+      kind: [Word.from_name(kind) else panic("the kind is one word")],
+      from: passes_in(from),
+      to: passes_in(to),
+    }
+  })
+
+  list = applied(changes, described.varieties[0].passes) else return "no fit"
+  described.spell(list)
+}
+
+fn passes_in(text: Str) -> List<Pass> {
+  copy panel.parse("r: A B C D X Y {text}").varieties[0].passes[6..]
+}
+
+test made {
+  "3 deletion: D >; 0 insertion: > X"             => "X A B C"
+  "1 inversion: B C > C- B-; 2 insertion: > X Y-" => "A C- Y X- B- D"
+  "1 inversion: B C > C- B-; 1 insertion: > X; 3 insertion: > Y" => "A X C- B- Y D"
+  "1 inversion: B C D > D- C- B-; 0 deletion: A >; 2 deletion: C >" => "D- B-"
+  "1 inversion: B > B-; 2 inversion: C > C-"      => "A B- C- D"
+
+  // The check has to refuse a wrong account too.
+  "0 deletion: B >"                               => "no fit"
+  "4 deletion: D >"                               => "no fit"
+  "0 deletion: A B >; 1 deletion: B >"            => "no fit"
+  "1 inversion: B C > B- C-"                      => "no fit"
+  "1 inversion: B C > C- B-; 1 deletion: B >"     => "no fit"
+}
