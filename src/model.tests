@@ -86,3 +86,27 @@ fn one_change(gap: Gap, reference: [Text], variety: [Text]) -> List<Change> {
 fn passes_through(list: [Text], word: Str) -> Int {
   list.count(other => other.trim_suffix("-") == word.trim_suffix("-"))
 }
+
+// The whole table, for varieties called v0, v1 and so on, and the default reference.
+pub fn report(lists: [List<Text>]) -> Text {
+  copies = lists.map(list => lists.count(other => other == list))
+  chosen = copies.find(copies.max() else 0) else panic("there's a list")
+  reference = lists[chosen]
+  found = lists.map(list => changes(reference, list))
+
+  var rows = List<((Int, Int, Int), Text)>()
+  for change in Set.of(found.flat_map(own => own)) {
+    sharers = List.filled_by(lists.size, at => at).filter(at => found[at].has(change))
+    after = if change.position == 0 { "-" } else { reference[change.position - 1] }
+    rows.push((
+      (change.position, change.from.size, sharers[0]),
+      "v{chosen}\t{change.position}\t{after}\t{change.kind}\t{cell(change.from)}\t{cell(change.to)}\t"
+        + "{sharers.size}\t{sharers.map(at => "v{at}").join(":")}\n",
+    ))
+  }
+
+  "reference\tposition\tafter\tkind\tfrom\tto\tcount\tvarieties\n"
+    + rows.sorted().map(row => row.1).join("")
+}
+
+fn cell(words: [Text]) -> Text { if words.is_empty() { "-" } else { words.join(" ") } }

@@ -88,7 +88,7 @@ fn parse_line(bytes: [u8], edit segments: Map<Text, Segment>) -> Variety? {
   if stray_invisible(line) is some(c) { fail Problem.invisible(c) }
 
   (before, some(list)) = line.cut(':') else fail Problem.no_colon
-  name = unicode.words(before).join(" ")
+  name = variety_name(before)
   if name.is_empty() { fail Problem.no_name }
 
   var passes = List<Pass>()
@@ -101,6 +101,9 @@ fn parse_line(bytes: [u8], edit segments: Map<Text, Segment>) -> Variety? {
   if passes.is_empty() { fail Problem.no_segments(name) }
   Variety { name, passes }
 }
+
+// A run of spaces counts as one, and those at the ends don't count.
+pub fn variety_name(written: Str) -> Text { unicode.words(written).join(" ") }
 
 // A # inside a word is part of a name, as in the pangenome style `Col-0#1#chr4`. A word starts
 // after a space, the name's colon, or a comma in the list.
