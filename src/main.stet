@@ -1,21 +1,27 @@
-// strandmap [FILE] [--out FILE] [--title TEXT]
+// strandmap [FILE] [--out FILE] [--title TEXT] [--report [--reference NAME]]
 import cli
 import io
 import system
 import ./panel
 import ./picture
+import ./report
 
 // Draws plant varieties as strands through shared DNA segments, in SVG. Each line of FILE, or of
 // standard input, is one variety, as in "Ler-0: A C- B- D", where a - marks a segment that's read
 // backward.
 data Options {
   file: cli.FileOrDash?,
-  out: cli.FileOrDash?,                     // save the map here, and don't print it
+  out: cli.FileOrDash?,                     // save the map or report here, and don't print it
   title: Text = "Plant genome strand map",  // the heading above the map
-}
+  report: Bool,                             // give a table of who shares each change, and no map
+  reference: Text?,                         // the variety that the report compares the others with
+} where report or reference is none, "--reference needs --report"
 
 Options is cli.Cli {
-  file as "FILE", out as "-o --out FILE", title as "-t --title TEXT"
+  file as "FILE",
+  out as "-o --out FILE",
+  title as "-t --title TEXT",
+  reference as "--reference NAME"
 }
 
 // `origin` is the file that the bytes came from, if there is one.
@@ -47,12 +53,12 @@ fn share_a_line(first: [u8], second: [u8]) -> Bool {
 
 fn path_of(file: cli.FileOrDash?) -> Path? { (try file).path() }
 
-fn report(exit_code: u8, message: Str) -> u8 {
+fn refuse(exit_code: u8, message: Str) -> u8 {
   io.report(exit_code, "strandmap: {system.unquoted_line(message)}")
 }
 
 fn main() -> u8 {
-  // The map is the only thing written. Its file isn't the input, and the input had no mistake.
+  // Only the map or report is written. Its file isn't the input, and the input had no mistake.
   claim before io.save_or_print(target, _) {
     would_overwrite(out: target) returned false and panel.parse returned _
   }
@@ -60,16 +66,31 @@ fn main() -> u8 {
   claim never uses files except [files.read, io.save_or_print]
 
   options = cli.read<Options>("strandmap") catch e { return cli.report(e) }
-  input = read_input(path_of(options.file)) catch e { return report(2, "{e}") }
+  input = read_input(path_of(options.file)) catch e { return refuse(2, "{e}") }
 
+  product = if options.report { "report" } else { "map" }
   out = path_of(options.out)
-  is_input = would_overwrite(input, out) catch e { return report(3, "can't write the map: {e}") }
-  if is_input {
-    return report(2, "--out names the input, which the map would overwrite")
+  is_input = would_overwrite(input, out) catch e {
+    return refuse(3, "can't write the {product}: {e}")
   }
 
-  described = panel.parse(input.bytes) catch e { return report(1, e.message()) }
-  svg = picture.draw(described, options.title).xml()
-  io.save_or_print(out, add => add(svg)) catch e { return report(3, "can't write the map: {e}") }
+  if is_input {
+    return refuse(2, "--out names the input, which the {product} would overwrite")
+  }
+
+  described = panel.parse(input.bytes) catch e { return refuse(1, e.message()) }
+  output = if options.report {
+    reference = report.find_reference(described.varieties, options.reference)
+      else return refuse(2, "there's no variety called '{options.reference else ""}'")
+
+    report.write(described, reference)
+  } else {
+    picture.draw(described, options.title).xml()
+  }
+
+  io.save_or_print(out, add => add(output)) catch e {
+    return refuse(3, "can't write the {product}: {e}")
+  }
+
   0
 }

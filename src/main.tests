@@ -106,3 +106,65 @@ test "each failure has its message and exit code" with scenarios {
     expect run_command("--wrong").exit_code == 2
   })
 }
+
+const headings = "reference\tposition\tafter\tkind\tfrom\tto\tcount\tvarieties\n"
+
+const sample_report = headings
+  + "Col-0\t1\tA\tinversion\tB C\tC- B-\t1\tLer-0\n"
+  + "Col-0\t4\tD\trepeat\t-\tD\t1\tLer-0\n"
+
+test "--report gives a table in place of the map, and ignores the title" with scenarios {
+  with_tool(() => {
+    expect run_command("in --report") == CommandResult { stdout: sample_report }
+    expect run_command("--report --title Ignored", input: "x: A B- A\ny: A+, B-, A\n")
+      == CommandResult { stdout: headings }
+  })
+}
+
+test "--reference names the variety to compare with" with scenarios {
+  with_tool(() => {
+    input = "Ler-0: A C- B- D\nCvi-0: A C- B- D\nCol 0: A+ B C D\nBur-0: D- C- B- A-\n"
+    stdout = headings
+      + "Col 0\t0\t-\tinversion\tA B C D\tD- C- B- A-\t1\tBur-0\n"
+      + "Col 0\t1\tA\tinversion\tB C\tC- B-\t2\tLer-0:Cvi-0\n"
+    expect run_command("--report --reference 'Col  0'", input) == CommandResult { stdout }
+  })
+}
+
+test "a refused report has its message and exit code, and leaves an earlier one alone"
+    with scenarios {
+  with_tool(() => {
+    write_file("table", "earlier")
+    expect run_command("in --report --reference col-0 -o table")
+      == CommandResult { exit_code: 2, stderr: "strandmap: there's no variety called 'col-0'\n" }
+    expect run_command("--report --reference z -o table", input: "x: A\ny:")
+      == CommandResult { exit_code: 1, stderr: "strandmap: line 2: 'y' has no segments\n" }
+
+    alone = run_command("in --reference Col-0 -o table")
+    expect alone.exit_code == 2 and alone.stderr.contains("--reference needs --report")
+    expect read_file("table") == "earlier"
+
+    unsaved = run_command("in --report -o missing/table")
+    expect unsaved.exit_code == 3 and unsaved.stderr.contains("can't write the report")
+  })
+}
+
+test "a report replaces an earlier one, but never the input" with scenarios {
+  with_tool(() => {
+    stderr = "strandmap: --out names the input, which the report would overwrite\n"
+    expect run_command("in --report --out in") == CommandResult { exit_code: 2, stderr }
+    expect run_command("--report --out in", input: sample) == CommandResult { exit_code: 2, stderr }
+    expect read_file("in") == sample
+
+    expect run_command("in --report --reference Ler-0 --out table") == CommandResult {}
+    expect run_command("--report --out table", input: sample) == CommandResult {}
+    expect read_file("table") == sample_report
+  })
+}
+
+test "whatever fails, the report is saved whole or not at all" with scenarios {
+  with_tool(() => {
+    write_file("table", "earlier")
+    check_all_or_nothing("in --report -o table")
+  })
+}

@@ -1,5 +1,5 @@
-// A slow, plain version of the report, written from its rules in NOTES.md. It works on words such as
-// "B-", and shares no code with the program.
+// A slow, plain version of the report, written from its rules in NOTES.md. It works on words such
+// as "B-", and shares no code with the program.
 import ./samples
 
 // Step 1. Each pair is a position in the reference and one in the variety.
@@ -79,7 +79,14 @@ fn one_change(gap: Gap, reference: [Text], variety: [Text]) -> List<Change> {
   }
 
   if words.is_empty() { return [] }
-  [Change { position: gap.position, kind: words.keys().sorted().join("+"), from: gap.from, to: gap.to }]
+  [
+    Change {
+      position: gap.position,
+      kind: words.keys().sorted().join("+"),
+      from: gap.from,
+      to: gap.to,
+    },
+  ]
 }
 
 // How many of the list's passes go through the word's segment, either way.
@@ -98,15 +105,19 @@ pub fn report(lists: [List<Text>]) -> Text {
   for change in Set.of(found.flat_map(own => own)) {
     sharers = List.filled_by(lists.size, at => at).filter(at => found[at].has(change))
     after = if change.position == 0 { "-" } else { reference[change.position - 1] }
-    rows.push((
-      (change.position, change.from.size, sharers[0]),
-      "v{chosen}\t{change.position}\t{after}\t{change.kind}\t{cell(change.from)}\t{cell(change.to)}\t"
-        + "{sharers.size}\t{sharers.map(at => "v{at}").join(":")}\n",
-    ))
+    rows.push(
+      (
+        (change.position, change.from.size, sharers[0]),
+        "v{chosen}\t{change.position}\t{after}\t{change.kind}\t{cell(change.from)}\t{cell(change.to)}\t"
+          + "{sharers.size}\t{sharers.map(at => "v{at}").join(":")}\n",
+      )
+    )
   }
 
   "reference\tposition\tafter\tkind\tfrom\tto\tcount\tvarieties\n"
     + rows.sorted().map(row => row.1).join("")
 }
 
-fn cell(words: [Text]) -> Text { if words.is_empty() { "-" } else { words.join(" ") } }
+fn cell(words: [Text]) -> Text {
+  if words.is_empty() { "-" } else { words.join(" ") }
+}

@@ -35,12 +35,18 @@ expect_exit 2 "$PROGRAM" --out in < in
 sort -r in | expect_exit 2 "$PROGRAM" --out link
 cat in | expect_exit 2 "$PROGRAM" /dev/stdin --out in
 { read -r _; expect_exit 2 "$PROGRAM" --out in; } < in
+expect_exit 2 "$PROGRAM" --report in --out link
+sort -r in | expect_exit 2 "$PROGRAM" --report --out in
 cmp original in
 
 # A pipeline can still send its map to a stream.
 echo earlier > log
 cat in | "$PROGRAM" --out /dev/stdout >> log
 { echo earlier; cat printed; } | cmp log -
+
+# The file can be read wherever it comes among the report's options.
+expect_exit 0 "$PROGRAM" --reference Ler-0 --report in --out table.tsv
+expect_text table.tsv "$(printf 'Ler-0\t1\tA\tinversion\tB-\tB\t1\tCol-0')"
 
 expect_exit 2 "$PROGRAM" missing
 expect_text err 'no such file or folder'
