@@ -94,11 +94,12 @@ fn find_gaps(reference: [Pass], variety: [Pass]) -> List<Region> {
 
 // Returns a gap's inversions from left to right.
 fn find_inversions(gap: Region, reference: [Pass], variety: [Pass]) -> List<Region> {
-  var inversions = List<Region>(), waiting: List<Region> = [gap]
+  var inversions = List<Region>(), waiting = find_tangles(gap, reference, variety)
   while waiting.pop() is some(region) {
-    // A gap has no equal passes, so any segment that its stretches share makes a match here.
     matches = matching.longest(region.from(reference), turned(region.to(variety)))
-    (some(first), some(last)) = (matches.first(), matches.last()) else continue
+    (some(first), some(last)) = (matches.first(), matches.last())
+      else panic("a gap has no equal passes, so a segment that's shared matches when it's turned")
+
     inversion = Region {
       from_start: region.from_start + first.reference,
       from_end: region.from_start + last.reference + 1,
@@ -107,10 +108,38 @@ fn find_inversions(gap: Region, reference: [Pass], variety: [Pass]) -> List<Regi
     }
 
     inversions.push(inversion)
-    waiting.append(region.without([inversion]))
+    for side in region.without([inversion]) {
+      waiting.append(find_tangles(side, reference, variety))
+    }
   }
 
   inversions.sorted_by(inversion => inversion.from_start)
+}
+
+// Splits a gap into the smallest regions that keep each shared segment's passes together, from left
+// to right. An inversion can't reach across two of them, so searching each by itself finds the same
+// ones. Otherwise a long row of inversions would be searched again for each one in it.
+fn find_tangles(gap: Region, reference: [Pass], variety: [Pass]) -> List<Region> {
+  var spans = Map<Segment, (Size, Size)>()
+  for at in gap.to_start..gap.to_end {
+    spans.get_or_insert(variety[at].segment, (at, at)).1 = at + 1
+  }
+
+  var tangles = List<Region>()
+  for at in gap.from_start..gap.from_end {
+    (to_start, to_end) = spans.get(reference[at].segment) else continue
+    var tangle = Region { from_start: at, from_end: at + 1, to_start, to_end }
+    while tangles.last() is some(earlier) and earlier.to_end > tangle.to_start {
+      tangle.from_start = earlier.from_start
+      tangle.to_start = min(tangle.to_start, earlier.to_start)
+      tangle.to_end = max(tangle.to_end, earlier.to_end)
+      _ = tangles.pop()
+    }
+
+    tangles.push(tangle)
+  }
+
+  tangles
 }
 
 fn Region.from(self, reference: [Pass]) -> [Pass] { reference[@from_start..@from_end] }

@@ -73,6 +73,12 @@ test "it agrees with the model on a gap that's full of inversions" (seed: u64) {
   expect_as_model(reference, variety)
 }
 
+test "a long row of inversions doesn't take quadratic time" {
+  reference = List.filled_by(50_000, segment => Pass { segment, direction: :forward })
+  variety = reference.map(pass => Pass { ..pass, direction: :backward })
+  expect find(reference, variety).count(change => change.kind == [:inversion]) == 50_000
+}
+
 // What the changes make of "A B C D". Each is written as in "1 inversion: B C > C- B-".
 fn made(text: Str) -> Text {
   described = panel.parse("r: A B C D\nothers: X Y")

@@ -17,6 +17,11 @@ type Mask { index: Size, bits: u64 }
 
 // In a tie, this takes the earliest positions in the reference, and then in the variety.
 pub fn longest(reference: [Pass], variety: [Pass]) -> List<Match> {
+  // Most inversions have nothing changed inside, and so need no table.
+  if reference == variety {
+    return List.filled_by(reference.size, at => Match { reference: at, variety: at })
+  }
+
   masks = find_masks(variety)
   places = reference.map(pass => if masks.get(pass) is some(found) { found[..] } else { [] })
 
