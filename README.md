@@ -2,6 +2,7 @@
 
 A command that draws plant varieties as colored strands threading through shared segments of DNA. The
 SVG shows where each one skips, repeats or reverses a stretch, and which varieties do so together.
+With `--report`, it gives a table of who shares each rearrangement instead.
 
 ![Twelve wheat varieties, with a shared inversion, deletion and repeat](examples/wheat.svg)
 
@@ -10,12 +11,13 @@ SVG shows where each one skips, repeats or reverses a stretch, and which varieti
     stet build    # writes tmp/main
     tmp/main examples/wheat.txt --title "Twelve wheat varieties" --out tmp/wheat.svg
     printf 'Col-0: A B C D\nLer-0: A C- B- D\n' | tmp/main > tmp/small.svg
+    tmp/main examples/wheat.txt --report --reference Dune --out tmp/wheat.tsv
 
 Each line of the input is a variety's name, a colon, and its segments in order, separated by spaces
 or commas. `B-` is read backward, and `B` or `B+` forward. A word that starts with `#` begins a comment.
 
-It exits with 1 for a mistake in the input, 2 for a wrong option or an unreadable file, and 3 if the
-map can't be written.
+It exits with 1 for a mistake in the input, 2 for a wrong option, an unknown reference or an unreadable
+file, and 3 if the map or report can't be written.
 
 ## Reading the map
 
@@ -27,6 +29,33 @@ map can't be written.
 - A thick strand is several varieties with the same list. Strands are grouped by their most widely
   shared rearrangement, so two that share a rarer one may lie apart.
 - Strands cross, but never merge or fork. On a tall map a crossing can be long and shallow.
+
+## Reading the report
+
+Each variety is compared with the one that `--reference` names, or else with the first whose list is
+among the commonest. The table is tab-separated, with a row for each change. For the wheat panel it begins:
+
+    reference  position  after  kind                from          to               count  varieties
+    Alder      1         tel    deletion+insertion  Rht1          Rht2             2      Ember:Fallow
+    Alder      2         Rht1   inversion           Ppd Vrn1 Glu  Glu- Vrn1- Ppd-  3      Dune:Ember:Fallow
+    Alder      5         Glu    deletion            Lr34 Sr2      -                3      Garnet:Harvest:Ibis
+
+- `position` is how many of the reference's passes come before the change, and `after` is the last of
+  them. `from` is the reference's stretch, and `to` replaces it. A `-` by itself means none.
+- Directions are the file's, whatever the map flips.
+- The kind is `inversion`, or else the words that the change's segments earn. One that's taken out is a
+  `deletion` if the variety has fewer passes through it than the reference. One that's put in is an
+  `insertion` if the reference has none, and a `repeat` if the variety has more. Any other is a `move`.
+- A change inside an inversion has its own row, written as if the inversion were put back. To get a
+  variety's list, make its other changes to the reference, and then turn its inversions. What's put in at
+  an inversion's edge lies outside it.
+
+The table is one exact account, and not a history. NOTES.md has the steps that find it.
+
+- Neighboring changes merge. Against `A B C D`, `A D` has one deletion of `B C`, so it shares no row with
+  `A C D`.
+- An inversion within an inversion can show as moves. Against `A B C D E`, `A D- C B- E` has two moves,
+  since `C` still matches.
 
 ## What's proved and what's tested
 
@@ -57,10 +86,19 @@ segment or stretch of a strand was left without a place. That it doesn't panic i
 - In a nest of turnarounds, the upright parts are clear of each other and of the column, and an outer
   one doesn't start to turn before an inner one. Finding which belong in one nest is only tested.
 
+**These are proved of the report's rows,** before they're written as text:
+
+- Each change that was found has one row, which names exactly the varieties that have it. Varieties with
+  the same list share all their rows.
+- The default reference is the first variety whose list is among the commonest.
+
+That a variety's changes give back its exact list is checked on every run, and the program panics if they
+don't. That it doesn't panic is only tested.
+
 **One thing is proved of saving:** no file is written until the input has been read without a mistake,
 and that file has passed the check that it isn't the input. The check itself is only tested, and so is
-saving the map whole or not at all. The check can't protect a file from a pipeline that rewrites every
-line of it, or from the shell's own `>` or `>>`.
+saving the map or report whole or not at all. The check can't protect a file from a pipeline that
+rewrites every line of it, or from the shell's own `>` or `>>`.
 
 **The rest is only tested:**
 
@@ -77,6 +115,11 @@ line of it, or from the shell's own `>` or `>>`.
   varieties' repeats can flip a segment against the majority. The order comes from a vote, so unless
   most varieties have the very same list, it can miss an order that most of them follow. The strands
   read back exactly in any order.
+- Which changes a report finds, their kinds, the counts, the order of the rows and names, and the table's
+  text. These are compared with a slow, plain model on generated panels, and the matching with every
+  possible one on short lists. On large panels, each variety is rebuilt from the printed table.
+- That a report on 500 related varieties of 2,000 segments takes no longer than their map. Its time grows
+  with the square of a list's length, so a list of a million passes takes about half a minute.
 
 ## The code
 
@@ -90,5 +133,8 @@ line of it, or from the shell's own `>` or `>>`.
 | plan | Runs the steps above |
 | geometry | Places the columns, bends and turnarounds |
 | picture, legend, style | Write the SVG |
+| matching, changes | Match a variety with the reference, and find its changes |
+| report | Chooses the reference, and writes the table of who shares each change |
 | order_proofs, lane_proofs | Hold the terms and lemmas for those proofs |
 | samples, reader, collisions | Make panels for the tests, read the SVG back, and look for paint that meets |
+| model | Makes the report slowly and plainly, for the tests to compare with |
