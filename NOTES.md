@@ -1,7 +1,10 @@
 # Notes
 
 ## Open questions about the spec
-None.
+- What should `--short` show when two segments end alike? With `--short 6`, `TraesCS1A02G000100` and
+  `TraesCS1B02G000100` would both be `…000100`, so neither a strand nor a row would give back an exact
+  list (rules 1 and 9). For now just those names are shown whole (rule 11). They could instead keep as
+  many more characters as tell them apart, or the run could be refused.
 
 ## Rules that must always hold
 1. Following a strand gives back my variety's exact segments, directions and repeats.
@@ -35,6 +38,11 @@ None.
    back its exact list. What's put in at an inversion's edge lies outside it.
 10. Varieties share a row of a report exactly when they have a change with the same position, kind, from
     and to. Those on one strand share all their rows.
+11. `--short` never makes two segments look alike. A name is shown whole if its short form would be
+    another segment's too, or another's whole name, however their accents are stored. Every segment in
+    the file counts, so a map and a report show the same names.
+12. `--short` changes no strand, row, flip or order. It only changes the names that are shown, and the
+    room that they take.
 
 ## Other rules
 - Names are compared exactly, so `a` and `A` are different segments.
@@ -83,4 +91,10 @@ None.
   if the reference has none, `repeat` if the variety has more, else `move`. The kind is those words, once
   each, in alphabetical order, joined by `+`.
 - Rows go by position, then by fewest passes in `from`, then by their first variety's place in the file.
+- `--short N` shows a segment's name as `…` and its last N characters, on the map's boxes and in a
+  report's `after`, `from` and `to`. A name of N + 1 characters or fewer is shown whole. A letter with its
+  accents is one character, and a direction's sign is none. A column is as wide as its shown names need.
+- A strand's tooltip, varieties' names, the title and the messages about mistakes are never shortened.
+- N is a whole number from 1 up. Anything else exits with 2 and names the option, and so does a number
+  too large for 64 bits.
 - A report on 500 related varieties of 2,000 segments takes no longer than their map.
