@@ -1,6 +1,7 @@
 // The table of which varieties share each change from a reference.
 import ./changes { Change }
 import ./panel { Panel, Pass, Variety }
+import ./shortening { Kept }
 
 // `varieties` are positions in the panel's list.
 data Row { change: Change, varieties: List<Size> }
@@ -40,17 +41,18 @@ spec fn is_first_commonest(varieties: [Variety], at: Int) -> Bool {
   }
 }
 
-pub fn write(described: Panel, reference: Variety) -> Text {
+pub fn write(described: Panel, reference: Variety, short: Kept? = none) -> Text {
+  shown = shortening.shown_names(described.segment_names, short)
   var text = "reference\tposition\tafter\tkind\tfrom\tto\tcount\tvarieties\n"
   for row in find_rows(reference.passes, described.varieties) {
     change = row.change
     fields = [
       reference.name,
       "{change.position}",
-      spell(described, reference.passes[..change.position].last_items(1)),
+      spell(shown, reference.passes[..change.position].last_items(1)),
       change.kind.map(word => word.name).join("+"),
-      spell(described, change.from),
-      spell(described, change.to),
+      spell(shown, change.from),
+      spell(shown, change.to),
       "{row.varieties.size}",
       row.varieties.map(index => described.varieties[index].name[..]).join(":"),
     ]
@@ -61,8 +63,8 @@ pub fn write(described: Panel, reference: Variety) -> Text {
   text
 }
 
-fn spell(described: Panel, passes: [Pass]) -> Text {
-  if passes.is_empty() { "-" } else { described.spell(passes) }
+fn spell(shown: [Text], passes: [Pass]) -> Text {
+  if passes.is_empty() { "-" } else { panel.spell_with(shown, passes) }
 }
 
 fn find_rows(reference: [Pass], varieties: [Variety]) -> List<Row> {

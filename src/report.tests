@@ -17,9 +17,9 @@ test reference {
   "x: A", ""                            => "unknown"
 }
 
-fn report_on(text: Str) -> Text {
+fn report_on(text: Str, short: Kept? = none) -> Text {
   described = panel.parse(text)
-  write(described, find_reference(described.varieties, none) else panic("there's a variety"))
+  write(described, find_reference(described.varieties, none) else panic("there's a variety"), short)
 }
 
 // The table with these rows, which are lined up with bars in place of tabs.
@@ -144,4 +144,23 @@ test "it agrees with the model on a family" (seed: u64) {
 test "it agrees with the model on unrelated lists" (lists: samples.Lists) {
   expect report_on(samples.file(lists))
     == model.report(lists.map(words => words.map(word => samples.spell([word]))))
+}
+
+test "changes to segments that end alike keep their own rows, and can be told apart" {
+  file = """
+    Chinese Spring: telomere Traes1A100 Traes1A200
+    Julius: telomere Traes1B100 Traes1A200
+    Norin 61: telomere Traes1D100 Traes1A200-
+    """
+  rows = """
+    Chinese Spring | 1 | …ere       | deletion+insertion | Traes1A100 | Traes1B100 | 1 | Julius
+    Chinese Spring | 1 | …ere       | deletion+insertion | Traes1A100 | Traes1D100 | 1 | Norin 61
+    Chinese Spring | 2 | Traes1A100 | inversion          | …200       | …200-      | 1 | Norin 61
+    """
+  expect report_on(file, short: 3) == table_of(rows)
+}
+
+test "shortening changes nothing in a report but the segments' names" (lists: samples.Lists) {
+  (file, renamed) = samples.with_long_names(lists)
+  expect report_on(file, short: 2) == report_on(renamed)
 }

@@ -17,6 +17,29 @@ pub fn file(lists: [Words]) -> Text {
   text
 }
 
+// The file with long names for its segments, and the same file with the names that `--short 2`
+// should show. Segments e and f end alike.
+pub fn with_long_names(lists: [Words]) -> (Text, Text) {
+  letters = Set.of(lists.flat_map(words => words.map(word => word.letter)))
+  is_clash = letters.has(:e) and letters.has(:f)
+  names = [
+    ("a", "Traes1A09", "…09"),
+    ("b", "Traes1B01", "…01"),
+    ("c", "Gpc", "Gpc"),
+    ("d", "Vrn1", "…n1"),
+    ("e", "Traes1A05", if is_clash { "Traes1A05" } else { "…05" }),
+    ("f", "Traes1D05", if is_clash { "Traes1D05" } else { "…05" }),
+  ]
+
+  var long = file(lists), short = file(lists)
+  for (letter, whole, shown) in names {
+    long = long.replace(" {letter}", " {whole}")
+    short = short.replace(" {letter}", " {shown}")
+  }
+
+  (long, short)
+}
+
 // The file for a panel in which each list is shared by this many varieties.
 pub fn with_copies(groups: [(Int, Text)]) -> Text {
   var text = ""
