@@ -5,6 +5,7 @@ import ./lanes { Extent }
 import ./legend { Roster, Section, Symbol }
 import ./panel { Panel }
 import ./plan { Plan }
+import ./shortening { Kept }
 import ./strands { Strand }
 import ./style { font_size }
 
@@ -14,11 +15,11 @@ const label_offset = 14  // From a strand's tip to its label, past the dot or th
 const max_label_width = 170
 const casing = 2  // The white edge that shows which strand is on top at a crossing.
 
-pub fn draw(described: Panel, title: Str) -> Html {
+pub fn draw(described: Panel, title: Str, short: Kept? = none) -> Html {
   made = plan.make(described)
   sections = [
     legend.heading(title, summary(described, made)),
-    draw_map(described, made),
+    draw_map(described, made, shortening.shown_names(described.segment_names, short)),
     legend.key(rosters(made), Symbol.all.filter(symbol => is_used(symbol, made))),
   ]
 
@@ -67,10 +68,11 @@ fn is_used(symbol: Symbol, made: Plan) -> Bool {
   }
 }
 
-fn draw_map(described: Panel, made: Plan) -> Section {
+// `shown` has the name on each segment's box.
+fn draw_map(described: Panel, made: Plan, shown: [Text]) -> Section {
   labels = made.strands.map(strand => label(strand))
   label_widths = labels.map(text => style.text_width(text, font_size) + label_offset + 4)
-  spread = geometry.spread(made, column_widths(described, made), label_widths)
+  spread = geometry.spread(made, column_widths(shown, made), label_widths)
 
   drawn = List.filled_by(made.strands.size, index => {
     tooltip = "{names(made.strands[index])}: {described.spell(made.strands[index].passes)}"
@@ -80,8 +82,7 @@ fn draw_map(described: Panel, made: Plan) -> Section {
 
   boxes = List.filled_by(described.segment_names.size, segment => {
     column = spread.columns[made.columns[segment]]
-    name = described.segment_names[segment]
-    draw_segment(name, made.is_flipped[segment], column, made.heights.boxes[segment])
+    draw_segment(shown[segment], made.is_flipped[segment], column, made.heights.boxes[segment])
   })
 
   extent = vertical_extent(made)
@@ -109,10 +110,10 @@ fn label(strand: Strand) -> Text {
   "{strand.varieties[0].name} and {strand.varieties.size - 1} more"
 }
 
-fn column_widths(described: Panel, made: Plan) -> List<Int> {
+fn column_widths(shown: [Text], made: Plan) -> List<Int> {
   var widths = List.filled(made.column_count, min_box_width)
   for segment, column in made.columns {
-    needed = style.text_width(described.segment_names[segment], font_size) + 30
+    needed = style.text_width(shown[segment], font_size) + 30
     widths[column] = max(widths[column], needed.round_up(2))
   }
 

@@ -4,7 +4,7 @@ import ./collisions { covered_tips, overlaps, pinches }
 import ./reader { Line, Pane, after, attribute, between, follow, lines, number, panes }
 import ./samples { Lists }
 
-fn svg_of(text: Str) -> Text { draw(panel.parse(text), "Title").xml() }
+fn svg_of(text: Str, short: Kept? = none) -> Text { draw(panel.parse(text), "Title", short).xml() }
 
 test "following a variety's strand gives back its list" (lists: Lists) {
   svg = svg_of(samples.file(lists))
@@ -97,9 +97,13 @@ test "nothing covers a strand's dot, arrowhead or names" (lists: Lists) {
   expect covered_tips(lines(svg), panes(svg)) == []
 }
 
+fn tooltips(svg: Str) -> List<Text> {
+  svg.split_text("<title>")[1..].map(rest => "{rest.cut('<').0}")
+}
+
 test "pointing at a strand shows its names and its list" (lists: Lists) {
   svg = svg_of(samples.file(lists))
-  expect svg.split_text("<title>")[1..].map(rest => "{rest.cut('<').0}")
+  expect tooltips(svg)
     == lines(svg).map(line => "{line.names.join(", ")}: {follow(line, panes(svg))}")
 }
 
@@ -205,6 +209,25 @@ test "the heading counts what's drawn, and the key explains only that" {
   busy = svg_of("x: A B-\ny: A B-\nz: A B")
   expect busy.contains(">3 varieties on 2 strands, through 2 segments<")
   expect Symbol.all.all(symbol => busy.contains(symbol.meaning.first_bytes(15)))
+}
+
+fn without_tooltips(svg: Str) -> Text {
+  svg.lines().filter(line => not line.starts_with("<title>")).join("\n")
+}
+
+test "shortening draws the map that the short names would, with the full names in its tooltips" (
+  lists: Lists,
+) {
+  (file, renamed) = samples.with_long_names(lists)
+  svg = svg_of(file, short: 2)
+  expect without_tooltips(svg) == without_tooltips(svg_of(renamed))
+  expect tooltips(svg) == tooltips(svg_of(file))
+}
+
+test "strands through segments that end alike still give back different lists" {
+  svg = svg_of("x: Traes1A100 Traes1A200\ny: Traes1B100 Traes1A200-", short: 3)
+  expect lines(svg).map(line => follow(line, panes(svg))).sorted()
+    == ["Traes1A100 …200", "Traes1B100 …200-"]
 }
 
 const wheat: [u8] = embed "../examples/wheat.txt"
