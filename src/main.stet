@@ -1,10 +1,11 @@
-// strandmap [FILE] [--out FILE] [--title TEXT] [--report [--reference NAME]]
+// strandmap [FILE] [--out FILE] [--title TEXT] [--short N] [--report [--reference NAME]]
 import cli
 import io
 import system
 import ./panel
 import ./picture
 import ./report
+import ./shortening { Kept }
 
 // Draws plant varieties as strands through shared DNA segments, in SVG. Each line of FILE, or of
 // standard input, is one variety, as in "Ler-0: A C- B- D", where a - marks a segment that's read
@@ -13,6 +14,7 @@ data Options {
   file: cli.FileOrDash?,
   out: cli.FileOrDash?,                     // save the map or report here, and don't print it
   title: Text = "Plant genome strand map",  // the heading above the map
+  short: Kept?,                             // cut segments' names to their last N characters
   report: Bool,                             // give a table of who shares each change, and no map
   reference: Text?,                         // the variety that the report compares the others with
 } where report or reference is none, "--reference needs --report"
@@ -21,6 +23,7 @@ Options is cli.Cli {
   file as "FILE",
   out as "-o --out FILE",
   title as "-t --title TEXT",
+  short as "--short N",
   reference as "--reference NAME"
 }
 
@@ -83,9 +86,9 @@ fn main() -> u8 {
     reference = report.find_reference(described.varieties, options.reference)
       else return refuse(2, "there's no variety called '{options.reference else ""}'")
 
-    report.write(described, reference)
+    report.write(described, reference, options.short)
   } else {
-    picture.draw(described, options.title).xml()
+    picture.draw(described, options.title, options.short).xml()
   }
 
   io.save_or_print(out, add => add(output)) catch e {

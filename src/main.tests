@@ -1,6 +1,7 @@
 // These tests run the real main on a simulated machine.
 import random
 import server/scenarios { CommandResult, check_all_or_nothing, read_file, run_command, write_file }
+import ./reader
 import ./samples { Lists }
 
 const sample = "# Two varieties\nCol-0: A B+ C D\nLer-0: A, C-, B-, D, D\n"
@@ -166,5 +167,95 @@ test "whatever fails, the report is saved whole or not at all" with scenarios {
   with_tool(() => {
     write_file("table", "earlier")
     check_all_or_nothing("in --report -o table")
+  })
+}
+
+const genes = """
+  Chinese Spring: tel TraesCS1A02G000100 TraesCS1A02G000200 TraesCS1A02G000300 TraesCS1A02G000400
+  Julius: tel TraesCS1A02G000100 TraesCS1A02G000200 TraesCS1A02G000300 TraesCS1A02G000400
+  Norin 61: tel TraesCS1A02G000100 TraesCS1A02G000300- TraesCS1A02G000200- TraesCS1A02G000400
+  Mace: tel TraesCS1A02G000200 TraesCS1A02G000300 TraesCS1A02G000400 TraesCS1A02G000400
+  Lancer: tel TraesCS1A02G000100 TraesCS1A02G000300- TraesCS1A02G000200- TraesCS1A02G000400
+  """
+
+test "--short cuts the segments' names in a report" with scenarios {
+  with_tool(() => {
+    write_file("panel.txt", genes)
+    stdout = headings
+      + "Chinese Spring\t1\ttel\tdeletion\t…000100\t-\t1\tMace\n"
+      + "Chinese Spring\t2\t…000100\tinversion\t…000200 …000300\t…000300- …000200-\t2\tNorin 61:Lancer\n"
+      + "Chinese Spring\t5\t…000400\trepeat\t-\t…000400\t1\tMace\n"
+    expect run_command("panel.txt --report --short 6") == CommandResult { stdout }
+  })
+}
+
+test "--short narrows a map, and leaves its title and varieties whole" with scenarios {
+  with_tool(() => {
+    write_file("panel.txt", genes)
+    expect run_command("panel.txt --short 6 --out map.svg") == CommandResult {}
+    svg = read_file("map.svg") else panic("the map was saved")
+    expect reader.panes(svg).map(box => copy box.name)
+      == ["tel", "…000100", "…000200", "…000300", "…000400"]
+    expect reader.attribute(svg, "width")
+      < reader.attribute(run_command("panel.txt").stdout, "width")
+    expect svg.contains(">Plant genome strand map<") and svg.contains(">Norin 61, Lancer<")
+  })
+}
+
+test "--short leaves a name whole if cutting it saves nothing, whatever its sign" with scenarios {
+  with_tool(() => {
+    input = """
+      Landsberg erecta: FLC FRI1- PHYA2+ AT1G01010
+      Columbia-0: FLC PHYA2- FRI1 AT1G01010
+      Cape Verde Islands: FLC FRI1- PHYA2
+      """
+    stdout = headings
+      + "Columbia-0\t1\tFLC\tinversion\t…YA2- FRI1\tFRI1- …YA2\t2\tLandsberg erecta:Cape Verde Islands\n"
+      + "Columbia-0\t3\tFRI1\tdeletion\t…010\t-\t1\tCape Verde Islands\n"
+    expect run_command("--report --short 3 --reference Columbia-0", input)
+      == CommandResult { stdout }
+  })
+}
+
+test "--short counts a letter with its accents as one character" with scenarios {
+  with_tool(() => {
+    input = "x: re\u{301}gion cafe\u{301} pre\u{301}fe\u{301}re\u{301} сегмент\n"
+      + "y: re\u{301}gion сегмент-\n"
+    stdout = headings
+      + "x\t1\t…ion\tdeletion\tcafe\u{301} …e\u{301}re\u{301}\t-\t1\ty\n"
+      + "x\t3\t…e\u{301}re\u{301}\tinversion\t…ент\t…ент-\t1\ty\n"
+    expect run_command("--report --short 3", input) == CommandResult { stdout }
+  })
+}
+
+test "--short can keep just one character" with scenarios {
+  with_tool(() => {
+    input = """
+      x: chr4:100-200 Col-0#1#chr5 scaffold_7
+      y: chr4:100-200 scaffold_7 scaffold_7
+      z: scaffold_7
+      """
+    stdout = headings
+      + "x\t0\t-\tdeletion\t…0 …5\t-\t1\tz\n"
+      + "x\t1\t…0\tdeletion\t…5\t-\t1\ty\n"
+      + "x\t3\t…7\trepeat\t-\t…7\t1\ty\n"
+    expect run_command("--report --short 1", input) == CommandResult { stdout }
+  })
+}
+
+test "--short only takes a whole number from 1 up" with scenarios {
+  command = "{each("", "--report")} --short {each("0", "six", "-3", "2.5", "''", "")}"
+  with_tool(() => {
+    refused = run_command(command, input: "x: A B\n")
+    expect refused.exit_code == 2 and refused.stdout == "" and refused.stderr.contains("--short")
+  })
+}
+
+test "--short doesn't cut a name in a message about a mistake" with scenarios {
+  with_tool(() => {
+    input = "x: TraesCS1A02G000100 TraesCS1A02G000200\ny: TraesCS1A02G000100 TraesCS1A02G000200--\n"
+    stderr = "strandmap: line 2: in 'TraesCS1A02G000200--', "
+      + "expected a segment's name and then at most one + or -\n"
+    expect run_command("--short 6", input) == CommandResult { exit_code: 1, stderr }
   })
 }

@@ -48,6 +48,11 @@ cat in | "$PROGRAM" --out /dev/stdout >> log
 expect_exit 0 "$PROGRAM" --reference Ler-0 --report in --out table.tsv
 expect_text table.tsv "$(printf 'Ler-0\t1\tA\tinversion\tB-\tB\t1\tCol-0')"
 
+# The number after --short isn't taken for the file.
+printf 'Col-0: AT1G01010\n' > genes
+expect_exit 0 "$PROGRAM" --short 3 genes
+expect_text out '>…010</text>'
+
 expect_exit 2 "$PROGRAM" missing
 expect_text err 'no such file or folder'
 
