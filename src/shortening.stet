@@ -40,7 +40,6 @@ fn find_unique(texts: [Text]) -> List<Bool> {
 
   var first = Map<Text, Size>(), is_unique = List.filled(texts.size, true)
   for done, text in texts {
-    invariant is_unique.size == texts.size
     invariant every key, at in first { at < done and texts[at] == key }
     invariant every at in 0..done { first.has(texts[at]) }
     invariant every at in done..texts.size { is_unique[at] }
