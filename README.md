@@ -57,6 +57,23 @@ The table is one exact account, and not a history. NOTES.md has the steps that f
 - An inversion within an inversion can show as moves. Against `A B C D E`, `A D- C B- E` has two moves,
   since `C` still matches.
 
+## Shortening long names
+
+`--short N` shows a segment's name as `…` and its last N characters, on the map's boxes and in the report's
+`after`, `from` and `to`. A column is then only as wide as its short names need.
+
+    printf 'Julius: tel TraesCS1A02G000100\nMace: tel TraesCS1A02G000100-\n' > tmp/genes.txt
+    tmp/main tmp/genes.txt --short 6 --out tmp/genes.svg
+    tmp/main tmp/genes.txt --short 6 --report
+
+    reference  position  after  kind       from     to        count  varieties
+    Julius     1         tel    inversion  …000100  …000100-  1      Mace
+
+- A name of N + 1 characters or fewer is shown whole. A letter with its accents counts as one.
+- So is a name that would look like another segment's. If a file has both `TraesCS1A02G000100` and
+  `TraesCS1B02G000100`, `--short 6` leaves those two whole, and `--short 10` shortens them too.
+- Pointing at a strand still shows the full names. Varieties' names, the title and messages are never cut.
+
 ## What's proved and what's tested
 
 The program reads the file, makes a plan of what's in which column and at what height, and draws that.
@@ -95,6 +112,13 @@ segment or stretch of a strand was left without a place. That it doesn't panic i
 That a variety's changes give back its exact list is checked on every run, and the program panics if they
 don't. That it doesn't panic is only tested.
 
+**These are proved of the names that `--short` chooses,** before they're drawn or written:
+
+- Two segments only get the same name if their whole names are the same, apart from how accents are stored.
+- Each gets its short form, unless that's a whole name in the file or another segment's short form, and
+  then it stays whole. Without the option, every name is whole. Cutting a name at the right character is
+  only tested.
+
 **One thing is proved of saving:** no file is written until the input has been read without a mistake,
 and that file has passed the check that it isn't the input. The check itself is only tested, and so is
 saving the map or report whole or not at all. The check can't protect a file from a pipeline that
@@ -118,6 +142,8 @@ rewrites every line of it, or from the shell's own `>` or `>>`.
 - Which changes a report finds, their kinds, the counts, the order of the rows and names, and the table's
   text. These are compared with a slow, plain model on generated panels, and the matching with every
   possible one on short lists. On large panels, each variety is rebuilt from the printed table.
+- That `--short` changes nothing else. A map or report has to match the one for a file whose segments really
+  have the short names, apart from the full names that pointing at a strand shows.
 - That a report on 500 related varieties of 2,000 segments takes no longer than their map. Its time grows
   with the square of a list's length, so a list of a million passes takes about half a minute.
 
@@ -135,6 +161,7 @@ rewrites every line of it, or from the shell's own `>` or `>>`.
 | picture, legend, style | Write the SVG |
 | matching, changes | Match a variety with the reference, and find its changes |
 | report | Chooses the reference, and writes the table of who shares each change |
+| shortening | Chooses the names that are shown for the segments |
 | order_proofs, lane_proofs | Hold the terms and lemmas for those proofs |
 | samples, reader, collisions | Make panels for the tests, read the SVG back, and look for paint that meets |
 | model | Makes the report slowly and plainly, for the tests to compare with |
