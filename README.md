@@ -96,7 +96,7 @@ Two things that those proofs rest on are checked on every run, and the program p
 fails: that the order has each segment once and obeys the pairs that the vote settled, and that no
 segment or stretch of a strand was left without a place. That it doesn't panic is only tested.
 
-**Two things are proved of the drawing:**
+**Two things are proved of the curves' measurements,** before they're drawn:
 
 - However tall the map, a bend starts in the first third of the room for bends between two columns,
   and ends in the last third. That keeps a strand from arriving in a lane that another hasn't left yet.
@@ -109,20 +109,27 @@ segment or stretch of a strand was left without a place. That it doesn't panic i
   the same list share all their rows.
 - The default reference is the first variety whose list is among the commonest.
 
-That a variety's changes give back its exact list is checked on every run, and the program panics if they
-don't. That it doesn't panic is only tested.
+That a variety's changes give back its exact list is checked for every report, and the program panics if
+they don't. That it doesn't panic is only tested. So is turning a stretch around, which that check relies on.
 
 **These are proved of the names that `--short` chooses,** before they're drawn or written:
 
 - Two segments only get the same name if their whole names are the same, apart from how accents are stored.
-- Each gets its short form, unless that's a whole name in the file or another segment's short form, and
-  then it stays whole. Without the option, every name is whole. Cutting a name at the right character is
-  only tested.
+- A segment gets its short form, unless that's another segment's short form or whole name. Then it keeps
+  its whole name.
+- Without the option, every name is whole.
 
-**One thing is proved of saving:** no file is written until the input has been read without a mistake,
-and that file has passed the check that it isn't the input. The check itself is only tested, and so is
-saving the map or report whole or not at all. The check can't protect a file from a pipeline that
-rewrites every line of it, or from the shell's own `>` or `>>`.
+The short form itself is only tested: that it's `…` and the last N characters, and that a name of N + 1
+characters or fewer isn't cut.
+
+**One thing is proved of saving:** nothing is written until the input has been read without a mistake,
+and the `--out` file has passed a check that it isn't the input. The check itself is only tested, and so is
+saving the map or report whole or not at all. You can still overwrite your input in these ways:
+
+- with the shell's own `>` or `>>`
+- with a pipeline that rewrites every line of the file, and then names it in `--out`
+- by giving a large file's text as a here-string (`<<<`), and naming the file in `--out`. This is a bug,
+  which REVIEWS.md describes.
 
 **The rest is only tested:**
 
@@ -139,13 +146,15 @@ rewrites every line of it, or from the shell's own `>` or `>>`.
   varieties' repeats can flip a segment against the majority. The order comes from a vote, so unless
   most varieties have the very same list, it can miss an order that most of them follow. The strands
   read back exactly in any order.
+- Finding the variety that `--reference` names.
 - Which changes a report finds, their kinds, the counts, the order of the rows and names, and the table's
   text. These are compared with a slow, plain model on generated panels, and the matching with every
   possible one on short lists. On large panels, each variety is rebuilt from the printed table.
 - That `--short` changes nothing else. A map or report has to match the one for a file whose segments really
   have the short names, apart from the full names that pointing at a strand shows.
 - That a report on 500 related varieties of 2,000 segments takes no longer than their map. Its time grows
-  with the square of a list's length, so a list of a million passes takes about half a minute.
+  with the square of a list's length. At a million passes, each variety with a list of its own adds about
+  45 seconds, so a panel takes minutes.
 
 ## The code
 
