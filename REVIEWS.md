@@ -1,5 +1,56 @@
 # Reviews
 
+## 2027-01-07, a second look after `--short`
+
+The code hasn't changed since the review below, and its here-string bug is still there. That one is worse.
+
+### Bugs
+
+**1. Strands that have lost the same end aren't grouped.** This is mild, since each strand still reads back
+exactly, and the report is right.
+
+    ref: A B C D E
+    p: A C D
+    q: A B D
+    x: A B- C D E
+    y: A B C- D E
+
+- Right answer: p and q lie side by side. README.md says that strands are grouped by their most widely shared
+  rearrangement, and SPEC.md that the map lets a researcher spot who shares one. The loss of `E` is the only
+  one that's shared here, and `--report` has it as a deletion in `p:q`.
+- What it did: drew ref, q, y, x and p from top to bottom, with two unrelated strands between p and q. A lost
+  first segment does the same. With `Z` added to the end of every line, p and q are neighbors.
+
+### For the owner to decide
+
+NOTES.md allows each of these, but each gives a misleading answer with no warning.
+
+- **One plain inversion can be reported as moves, if it holds a segment that's read both ways,** as copies of a
+  transposon often are. Against `A B T C T- D E`, `A D- T C- T- B- E` is just `B T C T- D` turned. The report
+  has two moves and an inversion of `C` alone. README.md only warns of an inversion within an inversion.
+- **A missing colon isn't noticed when the segments are named by position,** as in the ticket's `chr4:100-200`.
+  After `a: chr1:1-5 chr1:6-9`, the line `b chr1:1-5 chr1:6-9` is a variety `b chr1` with a new segment `1-5`.
+- **A full-width comma joins two segments.** `b: A B，C` has a new segment `B，C`.
+
+### A fault in a test
+
+test/large.py can report a pinch where there's none, on very thick strands. With 60 varieties of `B A B D` and
+15 of `A- B C C`, its `distance_between` gives 85.6 for two bends that need 88. They're really 93.7 apart, and
+Chromium shows the gap. The gate's own panels don't meet this.
+
+### What I tried, and found right
+
+- Rule 7, on 32,000 generated panels with up to 5,000 varieties on a strand, by test/large.py's checks with an
+  exact distance between bends. A search for the closest two bends got down to 0.35 pixels, but no overlap.
+- The order, on 15,000 panels with moves, repeats and ties, against a model of the vote. They had no reversals.
+- 144,700 Unicode characters, each inside a segment's name. Every map was well-formed, and apart from spaces, only
+  U+FFFE and U+FFFF were accepted and not shown as given. Long Cyrillic and Arabic labels fit in Chromium.
+- Options that are repeated, joined or empty, and paths that aren't UTF-8 or go through `..`, a dangling link
+  or a loop. Standard input and output that are closed, and input that's been partly read.
+- Saving from two runs at once, past a limit on file size, and with an interrupt. The file was always whole.
+- Ten large panels, among them 200,000 matching varieties, 3,000 varieties with four alleles of 500 genes, long
+  tandem repeats and rotated circles. No map or report took 4 s.
+
 ## 2027-01-07, after `--short`
 
 ### Bugs
