@@ -54,6 +54,17 @@ test "a file that's piped in isn't overwritten" with scenarios {
   })
 }
 
+test "a file isn't overwritten when the input is an extract from it" with scenarios {
+  with_tool(() => {
+    whole = "Col-0: A B C\nLer-0: A B- C\nCvi-0: A C\n"
+    write_file("panel.txt", whole)
+    write_file("some.txt", "Col-0: A B C\nCvi-0: A C\n")
+    stderr = "strandmap: --out names the input, which the map would overwrite\n"
+    expect run_command("some.txt --out panel.txt") == CommandResult { exit_code: 2, stderr }
+    expect read_file("panel.txt") == whole
+  })
+}
+
 // What a pipeline may do to a file on its way in.
 type Filter = unchanged | some_lines | reordered | joined_to_another
 
