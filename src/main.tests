@@ -65,8 +65,8 @@ test "a file isn't overwritten when the input is an extract from it" with scenar
   })
 }
 
-// What a pipeline may do to a file on its way in.
-type Filter = unchanged | some_lines | reordered | joined_to_another
+// What may be done to a file on its way in.
+type Filter = unchanged | some_lines | reordered | joined_to_another | one_line_in_another
 
 fn filtered(lines: [Str], filter: Filter, edit rng: random.Rng) -> Text {
   var kept = lines.map(line => "{line}")
@@ -75,29 +75,35 @@ fn filtered(lines: [Str], filter: Filter, edit rng: random.Rng) -> Text {
     :some_lines => kept = samples.thinned(kept, edit rng)
     :reordered => rng.shuffle(edit kept)
     :joined_to_another => kept.insert(0, "other: A B")
+    :one_line_in_another => kept = ["other: A B", "", copy kept[rng.below(kept.size)], "last: B"]
   }
 
   kept.join("\n")
 }
 
-test "a pipeline never replaces the file that it read, but does replace its earlier map" (
+test "however its lines arrive, a panel is never replaced, but an earlier map or report is" (
   lists: Lists,
   filter: Filter,
   is_from_windows: Bool,
+  is_piped: Bool,
+  is_report: Bool,
   seed: u64,
 ) with scenarios {
   var rng = random.new(seed)
   plain = samples.file(lists)
   file = if is_from_windows { "\u{feff}{plain.replace("\n", "\r\n")}" } else { plain }
-  piped = filtered(plain.lines(), filter, edit rng)
+  extract = filtered(plain.lines(), filter, edit rng)
+  (source, input) = if is_piped { ("", extract[..]) } else { ("extract", "") }
+  options = if is_report { "--report" } else { "" }
   with_tool(() => {
     write_file("in", file)
-    expect run_command("-o in", input: piped).exit_code == 2
+    write_file("extract", extract)
+    expect run_command("{source} {options} -o in", input).exit_code == 2
     expect read_file("in") == file
 
-    expect run_command("in -o map.svg") == CommandResult {}
-    expect run_command("-o map.svg", input: piped) == CommandResult {}
-    expect read_file("map.svg") == run_command("", input: piped).stdout
+    expect run_command("in {options} -o saved") == CommandResult {}
+    expect run_command("{source} {options} -o saved", input) == CommandResult {}
+    expect read_file("saved") == run_command("{source} {options}", input).stdout
   })
 }
 
