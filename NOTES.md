@@ -31,9 +31,8 @@
    cross, but the paint of two straight stretches that lie the same way never overlaps, even in part.
    Strands that bend or turn around side by side stay apart, however thick they are. A crossing counts
    as a crossing however shallow it is.
-8. A file with a mistake is refused with its line number, and no map or report overwrites my input. This
-   doesn't reach to the shell's own `>` or `>>`, or to a pipeline that rewrites every line of a file and
-   then saves over it.
+8. A file with a mistake is refused with its line number, and no map or report overwrites my input, except
+   by the shell's own `>` or `>>`, or when every line was rewritten on the way.
 9. In a report, making a variety's other changes to the reference, and then turning its inversions, gives
    back its exact list. What's put in at an inversion's edge lies outside it.
 10. Varieties share a row of a report exactly when they have a change with the same position, kind, from
@@ -68,7 +67,9 @@
 - A shared strand's width grows with the square root of its varieties. If their names don't fit at its
   tips, the key lists them.
 - Colors are used again on a map of more than 156 strands, so go by the names at the tips.
-- When the input is piped, an `--out` file that has one of its lines is taken for the input, and refused.
+- However the input arrives, an `--out` file that has one of its nonblank lines is taken for the input, and
+  refused with exit 2. A comment counts as a line, and spaces at a line's ends don't matter. An `--out` file
+  that can't be read can't be compared, so it's left alone, with exit 3.
 - The same input always gives the same map or report. A refused run leaves an earlier `--out` file as it
   was.
 - `--report` gives a tab-separated table in place of the map, and ignores `--title`. It always has its

@@ -123,13 +123,12 @@ The short form itself is only tested: that it's `…` and the last N characters,
 characters or fewer isn't cut.
 
 **One thing is proved of saving:** nothing is written until the input has been read without a mistake,
-and the `--out` file has passed a check that it isn't the input. The check itself is only tested, and so is
-saving the map or report whole or not at all. You can still overwrite your input in these ways:
+and the `--out` file has passed a check that it isn't the input, and has none of its nonblank lines. The check
+itself is only tested, and so is saving the map or report whole or not at all. You can still overwrite your
+input in these ways:
 
 - with the shell's own `>` or `>>`
-- with a pipeline that rewrites every line of the file, and then names it in `--out`
-- by giving a large file's text as a here-string (`<<<`), and naming the file in `--out`. This is a bug,
-  which REVIEWS.md describes.
+- by rewriting every line of the file on its way in, and then naming it in `--out`
 
 **The rest is only tested:**
 

@@ -43,9 +43,9 @@ fn would_overwrite(input: Input, out: Path?) -> Bool {
   path = out else return false
   target = io.stat(path) else return false
   if target.kind is not :file { return false }
-  if input.origin is some(origin) and origin.kind is :file { return target.is_same_file(origin) }
+  if input.origin is some(origin) and target.is_same_file(origin) { return true }
 
-  // A pipe doesn't say which file it came from, so go by what's in it.
+  // Any other input may still have been taken from that file, so go by what's in it.
   share_a_line(input.bytes, io.read(path))
 }
 
