@@ -187,6 +187,25 @@ test "whatever fails, the report is saved whole or not at all" with scenarios {
   })
 }
 
+test "a missing colon or newline is refused, though the line has another colon" with scenarios {
+  with_tool(() => {
+    message =
+      "a variety's name needs a colon and a space after it, since the line has another colon"
+    expect run_command("--report", input: "a: chr1:1-5 chr1:6-9\nb chr1:1-5 chr1:6-9\n")
+      == CommandResult { exit_code: 1, stderr: "strandmap: line 2: {message}\n" }
+    expect run_command("", input: "# two files, joined\nc:A,B\na:A,Bb:B,A\n")
+      == CommandResult { exit_code: 1, stderr: "strandmap: line 3: {message}\n" }
+  })
+}
+
+test "a name's colon needs no space if any other is in a comment" with scenarios {
+  with_tool(() => {
+    input = "a:A,B # from chr1:1-9\nb: A chr1:1-5 B\nc:\tA,chr1:1-5,B\nd:A B\n"
+    expect run_command("--report", input)
+      == CommandResult { stdout: headings + "a\t1\tA\tinsertion\t-\tchr1:1-5\t2\tb:c\n" }
+  })
+}
+
 const genes = """
   Chinese Spring: tel TraesCS1A02G000100 TraesCS1A02G000200 TraesCS1A02G000300 TraesCS1A02G000400
   Julius: tel TraesCS1A02G000100 TraesCS1A02G000200 TraesCS1A02G000300 TraesCS1A02G000400
