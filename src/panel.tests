@@ -67,6 +67,45 @@ test "every list is read as it was written" (lists: Lists) {
   expect tidied(samples.file(lists)) == samples.file(lists).trim().replace("\n", "; ")
 }
 
+// The ways that a laboratory writes its lines.
+table Layout       | colon: Str | prefix: Str | separator: Str | ending: Str {
+  spaced           | ": "       | ""          | " "            | ""
+  tight            | ":"        | ""          | ","            | ""
+  tight_with_notes | ":"        | ""          | " "            | " # chr1:1-9"
+  by_position      | ": "       | "chr1:"     | " "            | ""
+  tabbed           | ":\t"      | "chr1:"     | ","            | ""
+}
+
+fn Layout.lines(self, lists: Lists) -> List<Text> {
+  List.filled_by(lists.size, at => {
+    words = lists[at].map(word => "{@prefix}{samples.spell([word])}")
+    "v{at}{@colon}{words.join(@separator)}{@ending}"
+  })
+}
+
+test "every layout is read as it was written" (lists: Lists, layout: Layout) {
+  expect tidied(layout.lines(lists).join("\n")).replace("chr1:", "") == tidied(samples.file(lists))
+}
+
+test "a line that has lost its name's colon is refused" (lists: Lists, layout: Layout) {
+  for at, words in lists {
+    // A line such as `b chr1:1-5` can't be told from a variety called `b chr1`.
+    if layout.prefix != "" and words.size == 1 { continue }
+    var slipped = layout.lines(lists)
+    slipped[at] = slipped[at].replace("v{at}:", "v{at} ")
+    expect parse(slipped.join("\n")) fails :bad_line(number, _) and number == at + 1
+  }
+}
+
+test "two lines that have run together are refused" (lists: Lists, layout: Layout) {
+  written = layout.lines(lists)
+  for at in 1..written.size {
+    joined = written[at - 1].trim_suffix(layout.ending) + written[at]  // A comment would hide it.
+    slipped = written[..at - 1] + [joined] + written[at + 1..]
+    expect parse(slipped.join("\n")) fails :bad_line(number, _) and number == at
+  }
+}
+
 test "an invisible character doesn't turn a backward pass into a new segment" {
   expect parse("x: A B-\ny: A B-\u{200b}") fails e
     and e.message() == "line 2: the line has an invisible character, U+200B"
