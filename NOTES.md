@@ -46,6 +46,8 @@
 ## Other rules
 - Names are compared exactly, so `a` and `A` are different segments.
 - A variety's name ends at the first colon. It may have spaces, and a run of them counts as one.
+- If a line has another colon outside a comment, its first needs a plain space or a tab after it. A no-break
+  space won't do.
 - These are mistakes: a file with no varieties, a variety with no segments, a variety's name that's used
   twice, a control character, and text that isn't UTF-8.
 - So is an invisible character, such as a zero-width space. One is only allowed in a comment, in a

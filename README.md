@@ -16,6 +16,10 @@ With `--report`, it gives a table of who shares each rearrangement instead.
 Each line of the input is a variety's name, a colon, and its segments in order, separated by spaces
 or commas. `B-` is read backward, and `B` or `B+` forward. A word that starts with `#` begins a comment.
 
+If a line has another colon outside a comment, the name's colon needs a space or a tab after it. So `a:A,B` and
+`a: chr1:1-5` are fine, while `b chr1:1-5 chr1:6-9`, which has lost its colon, is refused. But `b chr1:1-5` alone
+still passes, as a variety `b chr1` with a segment `1-5`.
+
 It exits with 1 for a mistake in the input, 2 for a wrong option, an unknown reference or an unreadable
 file, and 3 if the map or report can't be written.
 

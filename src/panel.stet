@@ -22,6 +22,7 @@ pub type Problem =
   | control_character
   | invisible(Char)
   | no_colon
+  | unclear_colon
   | no_name
   | no_segments(variety: Text)
   | name_taken(variety: Text)
@@ -44,6 +45,8 @@ fn Problem.message(self) -> Text {
     :control_character => "the line has a control character"
     :invisible(c) => "the line has an invisible character, U+{Int(c).hex(4).upper_ascii()}"
     :no_colon => "expected a name, a colon and segments, as in 'Col-0: A B- C'"
+    :unclear_colon =>
+      "a variety's name needs a colon and a space after it, since the line has another colon"
     :no_name => "expected a variety's name before the colon"
     :no_segments(variety) => "'{variety}' has no segments"
     :name_taken(variety) => "there's already a variety called '{variety}'"
@@ -88,6 +91,10 @@ fn parse_line(bytes: [u8], edit segments: Map<Text, Segment>) -> Variety? {
   if stray_invisible(line) is some(c) { fail Problem.invisible(c) }
 
   (before, some(list)) = line.cut(':') else fail Problem.no_colon
+
+  // The colon may be a segment's, as in `b chr1:1-5 chr1:6-9`, or two lines may have run together.
+  if list.has(':') and list[0] is not ' ' | '\t' { fail Problem.unclear_colon }
+
   name = variety_name(before)
   if name.is_empty() { fail Problem.no_name }
 

@@ -18,11 +18,14 @@ test tidied {
   "x: A+,B-, C"                              => "x: A B- C"
   "\u{feff}x:A\r\n\r\n# note\r\ny:\tB # why" => "x: A; y: B"
   " Golden \t Promise : A\u{a0}B"            => "Golden Promise: A B"
+  "x,#2:A#1 #3 y: B"                         => "x,#2: A#1"
+  "b chr1:1-5"                               => "b chr1: 1-5"  // The slip doesn't show.
   "Col-0#1: chr4:10-20- Ω a A"               => "Col-0#1: chr4:10-20- Ω a A"
 }
 
 test "a mistake is refused with its line number" {
   expect parse("x: A\n\nA B") fails :bad_line(3, :no_colon)
+  expect parse(each("x:c:1", "x::A", "x:A y: B", "x:\u{a0}c:1")) fails :bad_line(1, :unclear_colon)
   expect parse(": A") fails :bad_line(1, :no_name)
   expect parse("x: , # none") fails :bad_line(1, :no_segments("x"))
   expect parse("x: A\nx : A") fails :bad_line(2, :name_taken("x"))
@@ -36,6 +39,7 @@ test "a mistake is refused with its line number" {
 
 const mistakes: List<Text> = [
   "A B",
+  "x:A,By:B,A",
   ": A",
   "x:",
   "first: B",
@@ -155,7 +159,7 @@ test "a comment can follow a comma or the name's colon" {
 test "a # begins a comment wherever a segment's name could begin, and nowhere else" (lists: Lists) {
   for separator in [" ", "\t", "\u{a0}", ",", ", ", " ,"] {
     names = lists[0].map(word => "{word.letter.name}:#1")
-    line = "x,#2:{names.join(separator)}"
+    line = "x,#2: {names.join(separator)}"
     expect tidied("{line}{separator}#3 y: -B") == "x,#2: {names.join(" ")}"
     expect parse("x:{separator}#3 A") fails :bad_line(1, :no_segments("x"))
   }
