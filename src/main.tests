@@ -206,6 +206,35 @@ test "a name's colon needs no space if any other is in a comment" with scenarios
   })
 }
 
+test "a name is one name however its accent is stored, and is shown as it's first written"
+    with scenarios {
+  with_tool(() => {
+    input = """
+      b: A cafe\u{301} C
+      Jos\u{e9}: A caf\u{e9} C
+      c: A caf\u{e9}- C
+      d: A cafe\u{301}- C
+      e: A cafe C
+      """
+    stdout = headings
+      + "Jos\u{e9}\t1\tA\tinversion\tcafe\u{301}\tcafe\u{301}-\t2\tc:d\n"
+      + "Jos\u{e9}\t1\tA\tdeletion+insertion\tcafe\u{301}\tcafe\t1\te\n"
+    expect run_command("--report --reference Jose\u{301}", input) == CommandResult { stdout }
+
+    alike = "a: A caf\u{e9} C\nb: A cafe\u{301} C\n"
+    expect run_command("--report", input: alike) == CommandResult { stdout: headings }
+    expect reader.lines(run_command("", input: alike).stdout).size == 1
+  })
+}
+
+test "a variety that's named with its accent stored both ways is named twice" with scenarios {
+  with_tool(() => {
+    stderr = "strandmap: line 3: there's already a variety called 'Jos\u{e9}'\n"
+    expect run_command("", input: "Jos\u{e9}: A B\nJose: A B\nJose\u{301}: A B-\n")
+      == CommandResult { exit_code: 1, stderr }
+  })
+}
+
 const genes = """
   Chinese Spring: tel TraesCS1A02G000100 TraesCS1A02G000200 TraesCS1A02G000300 TraesCS1A02G000400
   Julius: tel TraesCS1A02G000100 TraesCS1A02G000200 TraesCS1A02G000300 TraesCS1A02G000400
