@@ -57,6 +57,12 @@ fn Problem.message(self) -> Text {
 }
 
 pub fn parse(input: [u8]) -> Panel {
+  // No name counts as two segments or two varieties, however its accents are stored.
+  claim if succeeds { result.segment_names.all_distinct(name => unicode.nfc(name)) }
+  claim if succeeds {
+    result.varieties.all_distinct(variety => unicode.nfc(variety.name))
+  }
+
   var segments = Map<Text, Segment>(), names = Set<Text>(), varieties = List<Variety>()
   for index, bytes in lines(input) {
     variety = parse_line(bytes, edit segments) catch problem {

@@ -1,4 +1,5 @@
-import ./samples { Lists }
+import random
+import ./samples { Letter, Lists }
 
 // Parses the text, and writes it out again in a standard form.
 fn tidied(text: [u8]) -> Text {
@@ -181,5 +182,42 @@ test "no dash at either end of a name makes a new segment, but one inside it is 
     }
 
     expect tidied("x: 10{dash}20-") == "x: 10{dash}20-"
+  }
+}
+
+test "how names are stored changes no list, and each is kept as it's first written" (
+  lists: Lists,
+  seed: u64,
+) {
+  var rng = random.new(seed), names = samples.spellings
+  rng.shuffle(edit names)
+
+  var file = "", first_written = Map<Letter, Text>()
+  for index, words in lists {
+    file.add("\nv{index}:")
+    for word in words {
+      forms = names[Int(word.letter)]
+      form = forms[rng.below(forms.size)]
+      if not first_written.has(word.letter) { first_written[word.letter] = form }
+      file.add(" {form}{if word.is_backward { "-" } else { "" }}")
+    }
+  }
+
+  varieties = parse(samples.file(lists)).varieties
+  expect parse(file) == Panel { segment_names: first_written.values(), varieties }
+}
+
+test "a variety's name is taken exactly when an earlier one is the same, however it's stored" {
+  for forms in samples.spellings {
+    for first in forms {
+      for second in samples.spellings.flat_map(row => row) {
+        file = "{first}: A\n{second}: B"
+        if forms.has(second) {
+          expect parse(file) fails :bad_line(2, :name_taken(name)) and name == first
+        } else {
+          expect tidied(file) == "{first}: A; {second}: B"
+        }
+      }
+    }
   }
 }

@@ -17,6 +17,17 @@ test reference {
   "x: A", ""                            => "unknown"
 }
 
+test "the reference is found by any way of storing its name, and by no other name" {
+  for forms in samples.spellings {
+    for written in forms {
+      for given in samples.spellings.flat_map(row => row) {
+        expect reference("x: A\n{written}: B", given)
+          == if forms.has(given) { written } else { "unknown" }
+      }
+    }
+  }
+}
+
 fn report_on(text: Str, short: Kept? = none) -> Text {
   described = panel.parse(text)
   write(described, find_reference(described.varieties, none) else panic("there's a variety"), short)

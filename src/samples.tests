@@ -40,6 +40,19 @@ pub fn with_long_names(lists: [Words]) -> (Text, Text) {
   (long, short)
 }
 
+// Each row has the ways to store one name. No two rows are the same name, however alike they look.
+pub const spellings: List<List<Text>> = [
+  ["\u{e9}", "e\u{301}", "e\u{341}"],
+  ["\u{c9}", "E\u{301}"],
+  ["e"],
+  ["\u{ff45}"],  // A full-width e.
+  ["\u{1ec7}", "\u{1eb9}\u{302}", "\u{ea}\u{323}", "e\u{323}\u{302}", "e\u{302}\u{323}"],
+  ["\u{c5}", "\u{212b}", "A\u{30a}"],
+  ["K", "\u{212a}"],
+  ["\u{439}", "\u{438}\u{306}"],
+  ["\u{d55c}", "\u{d558}\u{11ab}", "\u{1112}\u{1161}\u{11ab}"],
+]
+
 // The file for a panel in which each list is shared by this many varieties.
 pub fn with_copies(groups: [(Int, Text)]) -> Text {
   var text = ""
