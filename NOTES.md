@@ -42,9 +42,12 @@
     the file counts, so a map and a report show the same names.
 12. `--short` changes no strand, row, flip or order. It only changes the names that are shown, and the
     room that they take.
+13. How accents are stored never changes who shares a strand or a row.
 
 ## Other rules
-- Names are compared exactly, so `a` and `A` are different segments.
+- Names that Unicode calls canonically equivalent are one name, for segments, varieties and `--reference`.
+  Each is shown as the file first writes it, and a variety that's named both ways is named twice. Otherwise
+  names are compared exactly, so `a` isn't `A`, and `e` isn't `é`.
 - A variety's name ends at the first colon. It may have spaces, and a run of them counts as one.
 - If a line has another colon outside a comment, its first needs a plain space or a tab after it. A no-break
   space won't do.

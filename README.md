@@ -15,6 +15,7 @@ With `--report`, it gives a table of who shares each rearrangement instead.
 
 Each line of the input is a variety's name, a colon, and its segments in order, separated by spaces
 or commas. `B-` is read backward, and `B` or `B+` forward. A word that starts with `#` begins a comment.
+Case matters in a name, but how its accents are stored doesn't. It's shown as the file first writes it.
 
 If a line has another colon outside a comment, the name's colon needs a space or a tab after it. So `a:A,B` and
 `a: chr1:1-5` are fine, while `b chr1:1-5 chr1:6-9`, which has lost its colon, is refused. But `b chr1:1-5` alone
@@ -81,6 +82,9 @@ The table is one exact account, and not a history. NOTES.md has the steps that f
 ## What's proved and what's tested
 
 The program reads the file, makes a plan of what's in which column and at what height, and draws that.
+
+**One thing is proved of reading:** no name counts as two segments or two varieties, however its accents are
+stored. That each use of a name finds the right segment is only tested.
 
 **These are proved of the finished plan,** for every panel on which it's finished:
 

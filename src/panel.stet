@@ -14,7 +14,7 @@ pub data Pass { segment: Segment, direction: Direction }
 
 pub data Variety { name: Text, passes: List<Pass> }
 
-// The segments are numbered in the order that the file first names them.
+// The segments are numbered in the order that the file first names them, and keep that spelling.
 pub data Panel { segment_names: List<Text>, varieties: List<Variety> }
 
 pub type Problem =
@@ -56,6 +56,18 @@ fn Problem.message(self) -> Text {
   }
 }
 
+// Numbers names in the order that they're met, and keeps each as it was first written. Two that
+// only differ in how their accents are stored are one name.
+type Names { numbers: Map<Text, Size> = Map(), written: List<Text> = [] }
+  claim every at, name in @written { @numbers.get(unicode.nfc(name)) == at }
+  claim every _, at in @numbers { at < @written.size }
+
+fn Names.number(edit self, name: Str) -> Size {
+  number = @numbers.get_or_insert(unicode.nfc(name), @written.size)
+  if number == @written.size { @written.push(name) }
+  number
+}
+
 pub fn parse(input: [u8]) -> Panel {
   // No name counts as two segments or two varieties, however its accents are stored.
   claim if succeeds { result.segment_names.all_distinct(name => unicode.nfc(name)) }
@@ -63,21 +75,25 @@ pub fn parse(input: [u8]) -> Panel {
     result.varieties.all_distinct(variety => unicode.nfc(variety.name))
   }
 
-  var segments = Map<Text, Segment>(), names = Set<Text>(), varieties = List<Variety>()
+  var segments = Names {}, names = Names {}, varieties = List<Variety>()
   for index, bytes in lines(input) {
+    invariant names.written == varieties.map(variety => variety.name)
+
     variety = parse_line(bytes, edit segments) catch problem {
       fail Error.bad_line(index + 1, problem)
     }
 
     if variety is some(found) {
-      if names.has(found.name) { fail Error.bad_line(index + 1, :name_taken(found.name)) }
-      names.add(found.name)
+      if varieties.get(names.number(found.name)) is some(earlier) {
+        fail Error.bad_line(index + 1, :name_taken(earlier.name))
+      }
+
       varieties.push(found)
     }
   }
 
   if varieties.is_empty() { fail Error.no_varieties }
-  Panel { segment_names: segments.keys(), varieties }
+  Panel { segment_names: segments.written, varieties }
 }
 
 // Any line may start with a byte-order mark, since the input may be several files joined together.
@@ -86,7 +102,7 @@ pub fn lines(input: [u8]) -> List<[u8]> {
 }
 
 // Returns none for a line that's blank or only a comment.
-fn parse_line(bytes: [u8], edit segments: Map<Text, Segment>) -> Variety? {
+fn parse_line(bytes: [u8], edit segments: Names) -> Variety? {
   whole = bytes.utf8() else fail Problem.not_utf8
   if whole.trim_end().char_list().any(c => c != '\t' and c.is_unsafe_to_print()) {
     fail Problem.control_character
@@ -107,8 +123,7 @@ fn parse_line(bytes: [u8], edit segments: Map<Text, Segment>) -> Variety? {
   var passes = List<Pass>()
   for word in unicode.words(list.replace(",", " ")) {
     (segment_name, direction) = parse_word(word)
-    next_number = segments.size
-    passes.push(Pass { segment: segments.get_or_insert(segment_name, next_number), direction })
+    passes.push(Pass { segment: segments.number(segment_name), direction })
   }
 
   if passes.is_empty() { fail Problem.no_segments(name) }

@@ -1,4 +1,5 @@
 // The table of which varieties share each change from a reference.
+import unicode
 import ./changes { Change }
 import ./panel { Panel, Pass, Variety }
 import ./shortening { Kept }
@@ -16,8 +17,8 @@ pub fn find_reference(varieties: [Variety], name: Str?) -> read Variety? {
   }
 
   if name is some(given) {
-    wanted = panel.variety_name(given)
-    return varieties.first_where(variety => variety.name == wanted)
+    wanted = unicode.nfc(panel.variety_name(given))
+    return varieties.first_where(variety => unicode.nfc(variety.name) == wanted)
   }
 
   var counts = Map<List<Pass>, Int>()
