@@ -88,6 +88,20 @@ test "if one order suits all the varieties, no strand turns around" (seed: u64) 
   expect not lines(svg_of(samples.with_copies(groups))).any(line => line.turns_around())
 }
 
+test "strands that have lost the same end lie side by side" {
+  lost_end = "ref: A B C D E\np: A C D\nq: A B D\nx: A B- C D E\ny: A B C- D E"
+  lost_start = "ref: E D C B A\np: D C A\nq: D B A\nx: E D C B- A\ny: E D C- B A"
+  svg = svg_of(each(lost_end, lost_start))
+  box = panes(svg).first_where(pane => pane.name == "D") else panic("D has a box")
+  through = lines(svg).sorted_by(line => {
+    line.pieces.first_where(piece => piece.area(line.width).meets(box.area))?.to_y
+      else panic("all have D")
+  })
+
+  names = through.map(line => copy line.names[0]).join(" ")
+  expect names.contains("p q") or names.contains("q p")
+}
+
 test "no strand runs along another, or along itself" (lists: Lists) {
   expect overlaps(lines(svg_of(samples.file(lists)))) == []
 }
