@@ -1,3 +1,4 @@
+import random
 import ./samples { Lists }
 
 fn top_to_bottom(gathered: [Strand]) -> List<Int> {
@@ -24,6 +25,38 @@ test "strands that share a rearrangement are neighbors, around the plain one" {
 test "a rearrangement is the same from either end" {
   text = "x: A C D\nplain: A B C D\nother: A B C\nmore: A B C D D\ny: D- C- A-"
   expect arranged(text).contains("x y")
+}
+
+type Place = start | middle | end
+
+test "strands that share only a loss are neighbors, wherever it is" (place: Place, seed: u64) {
+  var rng = random.new(seed)
+  (count, lost) = (rng.between(5, 12), List.filled_by(rng.between(1, 3), at => "lost{at}"))
+  loser_count = rng.between(2, count / 2)
+  var lines = List.filled_by(count, index => {
+    // Each has an inversion of its own, and some are written from the other end.
+    var words =
+      List.filled_by(2 * count + 1, at => "s{at}{if at == 2 * index + 1 { "-" } else { "" }}")
+    (name, kept) = if index < loser_count { ("loser", lost[..0]) } else { ("keeper", lost[..]) }
+    words = match place {
+      :start => kept + words
+      :middle => words + kept + ["last"]
+      :end => words + kept
+    }
+
+    if rng.below(4) == 0 { words = samples.from_other_end(words) }
+    "{name}{index}: {words.join(" ")}"
+  })
+
+  rng.shuffle(edit lines)
+  is_loser = arranged(lines.join("\n")).words().map(name => name.starts_with("loser"))
+  expect is_loser.chunks_by(it => it).count(run => run[0]) == 1
+}
+
+// The cap is turned at the end, so that it's the same from either end.
+test "a change at an end counts as it would with a segment beyond it" (lists: Lists, copies: u8) {
+  file = samples.file(lists + lists.first_items(copies % 4))
+  expect arranged(file) == arranged(file.replace(":", ": cap").replace("\n", " cap-\n"))
 }
 
 test "every strand gets one place" (lists: Lists) {
