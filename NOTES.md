@@ -65,6 +65,8 @@
   stretch counts as if it were put back.
 - A segment that only occurs inside one variety's inversion is flipped, and that strand turns around
   to read it.
+- In grouping strands, a lost start or end counts like any other rearrangement, by how many varieties share
+  it. It's the same loss if a list is written from its other end.
 - Alternatives of different lengths line up at the right, where they rejoin.
 - Boxes aren't to scale, since the input has no lengths. The map is one row, however long.
 - All the bends between two columns are as long as the steepest needs, so two neighbors that swap places

@@ -32,7 +32,7 @@ file, and 3 if the map or report can't be written.
 - A strand that travels with a box's arrow reads that segment forward. A dashed amber box is flipped,
   so its arrow points left.
 - A thick strand is several varieties with the same list. Strands are grouped by their most widely
-  shared rearrangement, so two that share a rarer one may lie apart.
+  shared rearrangement, which may be a lost start or end. So two that share a rarer one may lie apart.
 - Strands cross, but never merge or fork. On a tall map a crossing can be long and shallow.
 
 ## Reading the report

@@ -7,14 +7,18 @@ import ./strands { Strand }
 // junction is the same whichever way it's read.
 type Junction = (Int, Int)
 
+// A list's two tips are joined to this, so that a lost start or end makes a new junction too.
+const outside = -1
+
 fn junctions(passes: [Pass]) -> Set<Junction> {
-  var found = Set<Junction>()
-  for at in 1..passes.size {
-    exit = 2 * passes[at - 1].segment + if passes[at - 1].direction is :forward { 1 } else { 0 }
-    entry = 2 * passes[at].segment + if passes[at].direction is :forward { 0 } else { 1 }
+  var found = Set<Junction>(), exit = outside
+  for pass in passes {
+    entry = 2 * pass.segment + if pass.direction is :forward { 0 } else { 1 }
     found.add((min(exit, entry), max(exit, entry)))
+    exit = 2 * pass.segment + if pass.direction is :forward { 1 } else { 0 }
   }
 
+  found.add((outside, exit))
   found
 }
 

@@ -146,8 +146,8 @@ test "every strand can be followed through the saved crowded panels" {
 }
 
 test "keeping strands apart adds at most 5% to the size of a crowded map" {
-  // The width and height of each map if strands may overlap.
-  tightest = [(2902, 596), (3413, 646), (1884, 800), (21496, 1590), (80500, 3400)]
+  // The width and height of each map if strands may overlap, with the strands in the same order.
+  tightest = [(3420, 584), (3111, 627), (1841, 772), (21496, 1590), (80671, 3400)]
   at = each(0..tightest.size)
   svg = svg_of(crowded_panels[at].1.utf8() else panic("a panel is text"))
   expect 100 * attribute(svg, "width") <= 105 * tightest[at].0
