@@ -202,6 +202,18 @@ test "everything is on the page" (lists: Lists) {
   }
 }
 
+// The numbers are the texts' widths as Chromium shows them, in bold Liberation Sans.
+test "names and a title in wide letters have their room" {
+  title = "ШИРОКИЕ ЖЁЛТЫЕ ЮЖНЫЕ ПШЕНИЦЫ"
+  svg = draw(panel.parse("a: tel ШЖЩЮШЖЩЮШЖЩЮШ end\nЮЖНЫЙ ЩИТ: tel ÆŒÆŒÆŒÆŒÆŒÆŒ end"), title).xml()
+  for (name, width) in [("ШЖЩЮШЖЩЮШЖЩЮШ", 155), ("ÆŒÆŒÆŒÆŒÆŒÆŒ", 144)] {
+    box = panes(svg).first_where(pane => pane.name == name) else panic("each has a box")
+    expect box.area.left + 8 + width < box.area.right - 15  // That's where the arrow starts.
+  }
+
+  expect style.text_width("ЮЖНЫЙ ЩИТ", font_size) >= 84 and legend.heading(title, "").width >= 367
+}
+
 test "names can't add markup" {
   svg = svg_of("<b>&\"x\": </text><script> A")
   expect not svg.contains("<script") and not svg.contains("<b>")
