@@ -33,6 +33,8 @@ file, and 3 if the map or report can't be written.
   so its arrow points left.
 - A thick strand is several varieties with the same list. Strands are grouped by their most widely
   shared rearrangement, which may be a lost start or end. So two that share a rarer one may lie apart.
+- Names and the title have room for Latin, Greek and Cyrillic letters in bold Arial or Liberation Sans. Other
+  fonts and scripts may not fit.
 - Strands cross, but never merge or fork. On a tall map a crossing can be long and shallow.
 
 ## Reading the report
@@ -147,8 +149,9 @@ input in these ways:
   strand gives back its list and grazes no box, that no straight part runs along another, and that two
   bends or two turnarounds only touch if they cross. They do so on generated and crowded panels, on one
   of 1,000 varieties and on one of a million passes.
-- That nothing covers a dot, an arrowhead or a name, on panels of up to 100 strands. A name's
-  width is an estimate, since the viewer picks the font.
+- That nothing covers a dot, an arrowhead or a name, on panels of up to 100 strands.
+- That names and the title have their room. Chromium measures a map for each Latin, Greek and Cyrillic letter,
+  in Liberation Sans or Arial, whichever the machine has.
 - The rest of the order: ties, strands that run wholly from right to left, and that only other
   varieties' repeats can flip a segment against the majority. The order comes from a vote, so unless
   most varieties have the very same list, it can miss an order that most of them follow. The strands

@@ -25,9 +25,11 @@ pub fn color(index: Size) -> Text {
   "#{channels.map(channel => channel.hex(2)).join("")}"
 }
 
-// The viewer picks the font, so this is an estimate for bold sans-serif text, on the generous side.
+// This is at least the width of Latin, Greek or Cyrillic text in bold Arial or Liberation Sans. For
+// other fonts and scripts it's only an estimate.
 pub fn text_width(text: Str, size: Int) -> Int {
-  (text.char_list().sum(c => percent_of_font_size(c)) * size).ceil_div(100)
+  // A viewer draws a letter and its accent as one character, which may be wider than the letter.
+  (unicode.nfc(text).char_list().sum(c => percent_of_font_size(c)) * size).ceil_div(100)
 }
 
 fn percent_of_font_size(c: Char) -> Int {
@@ -37,6 +39,18 @@ fn percent_of_font_size(c: Char) -> Int {
     'm' | 'w' | 'M' | 'W' | '@' | '%' => 105
     'a'..='z' | '0'..='9' => 66
     ' '..='~' => 80
+    'æ' | 'œ' | 'Ŵ' | '¼' | '½' | '¾' => 95
+    'Έ' | 'Ή' | 'Ό' | 'Ύ' | 'Ώ' | 'Μ' | 'Φ' | 'Ψ' | 'Ω' | 'ω' | 'ώ' => 95
+    'Ђ' | 'Ћ' | 'Ж' | 'М' | 'Ф' | 'Ъ' | 'ф' | 'ш' | 'щ' | 'ы' | 'ю' | 'њ' => 95
+    'Æ' | 'Œ' | 'Љ' | 'Њ' | 'Ш' | 'Щ' | 'Ы' | 'Ю' | 'љ' => 115
+    '…' | '—' | '―' | '‰' | '™' | '№' => 115
+
+    // The rest of the everyday letters, which every version of those fonts has.
+    '\u{a0}'..='ſ' | 'Ș'..='ț' | 'Ά'..='ώ' | 'Ѐ'..='џ' | 'Ґ' | 'ґ' => 80
+
+    // A rarer letter, or one with an accent left over, may be borrowed from a wider font.
+    '\u{300}'..='\u{36f}' => 30
+    _ if unicode.script(c) is :latin | :greek | :cyrillic => 150
     else => [0, 80, 120][unicode.char_width(c)]
   }
 }
@@ -51,7 +65,10 @@ test color {
 }
 
 test text_width {
-  "", 12      => 0
-  "Col-0", 10 => 29
-  "越光", 10  => 24
+  "", 12            => 0
+  "Col-0", 10       => 29
+  "越光", 10        => 24
+  "…Шар", 10        => 39
+  "caf\u{e9}", 10   => 26
+  "cafe\u{301}", 10 => 26
 }
