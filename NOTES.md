@@ -1,10 +1,7 @@
 # Notes
 
 ## Open questions about the spec
-- What should `--short` show when two segments end alike? With `--short 6`, `TraesCS1A02G000100` and
-  `TraesCS1B02G000100` would both be `…000100`, so neither a strand nor a row would give back an exact
-  list (rules 1 and 9). For now just those names are shown whole (rule 11). They could instead keep as
-  many more characters as tell them apart, or the run could be refused.
+None.
 
 ## Rules that must always hold
 1. Following a strand gives back my variety's exact segments, directions and repeats.

@@ -16,13 +16,14 @@ With `--report`, it gives a table of who shares each rearrangement instead.
 Each line of the input is a variety's name, a colon, and its segments in order, separated by spaces
 or commas. `B-` is read backward, and `B` or `B+` forward. A word that starts with `#` begins a comment.
 Case matters in a name, but how its accents are stored doesn't. It's shown as the file first writes it.
+A full-width comma is part of a name, so `B，C` is one segment.
 
 If a line has another colon outside a comment, the name's colon needs a space or a tab after it. So `a:A,B` and
 `a: chr1:1-5` are fine, while `b chr1:1-5 chr1:6-9`, which has lost its colon, is refused. But `b chr1:1-5` alone
 still passes, as a variety `b chr1` with a segment `1-5`.
 
-It exits with 1 for a mistake in the input, 2 for a wrong option, an unknown reference or an unreadable
-file, and 3 if the map or report can't be written.
+It exits with 1 for a mistake in the input, 2 for a wrong option, an unknown reference, an unreadable file or
+an `--out` file that has a line of the input, and 3 if the map or report can't be written.
 
 ## Reading the map
 
@@ -63,6 +64,10 @@ The table is one exact account, and not a history. NOTES.md has the steps that f
   `A C D`.
 - An inversion within an inversion can show as moves. Against `A B C D E`, `A D- C B- E` has two moves,
   since `C` still matches.
+- So can one inversion, if it holds a segment that's read both ways. Against `A B T C T- D E`,
+  `A D- T C- T- B- E` has two moves and an inversion of `C`.
+
+Names aren't quoted, so a spreadsheet may misread one that starts with `"`.
 
 ## Shortening long names
 
