@@ -15,12 +15,13 @@ With `--report`, it gives a table of who shares each rearrangement instead.
 
 Each line of the input is a variety's name, a colon, and its segments in order, separated by spaces
 or commas. `B-` is read backward, and `B` or `B+` forward. A word that starts with `#` begins a comment.
-Case matters in a name, but how its accents are stored doesn't. It's shown as the file first writes it.
+Case matters in a name, but how its accents are stored doesn't, and a name is shown as the file first writes it.
 A full-width comma is part of a name, so `B，C` is one segment.
 
 If a line has another colon outside a comment, the name's colon needs a space or a tab after it. So `a:A,B` and
 `a: chr1:1-5` are fine, while `b chr1:1-5 chr1:6-9`, which has lost its colon, is refused. But `b chr1:1-5` alone
-still passes, as a variety `b chr1` with a segment `1-5`.
+still passes, as a variety `b chr1` with a segment `1-5`. So does `a: A,Bb:B,A`, where a line with the space has
+run into one without.
 
 It exits with 1 for a mistake in the input, 2 for a wrong option, an unknown reference, an unreadable file or
 an `--out` file that has a line of the input, and 3 if the map or report can't be written.
