@@ -3,6 +3,7 @@ import random
 import server/scenarios { CommandResult, check_all_or_nothing, read_file, run_command, write_file }
 import ./reader
 import ./samples { Lists }
+import ./tables { table_of }
 
 const sample = "# Two varieties\nCol-0: A B+ C D\nLer-0: A, C-, B-, D, D\n"
 
@@ -125,27 +126,28 @@ test "each failure has its message and exit code" with scenarios {
   })
 }
 
-const headings = "reference\tposition\tafter\tkind\tfrom\tto\tcount\tvarieties\n"
-
-const sample_report = headings
-  + "Col-0\t1\tA\tinversion\tB C\tC- B-\t1\tLer-0\n"
-  + "Col-0\t4\tD\trepeat\t-\tD\t1\tLer-0\n"
+const sample_rows = """
+  Col-0 | 1 | A | inversion | B C | C- B- | 1 | Ler-0
+  Col-0 | 4 | D | repeat    | -   | D     | 1 | Ler-0
+  """
 
 test "--report gives a table in place of the map, and ignores the title" with scenarios {
   with_tool(() => {
-    expect run_command("in --report") == CommandResult { stdout: sample_report }
+    expect run_command("in --report") == CommandResult { stdout: table_of(sample_rows) }
     expect run_command("--report --title Ignored", input: "x: A B- A\ny: A+, B-, A\n")
-      == CommandResult { stdout: headings }
+      == CommandResult { stdout: table_of("") }
   })
 }
 
 test "--reference names the variety to compare with" with scenarios {
   with_tool(() => {
     input = "Ler-0: A C- B- D\nCvi-0: A C- B- D\nCol 0: A+ B C D\nBur-0: D- C- B- A-\n"
-    stdout = headings
-      + "Col 0\t0\t-\tinversion\tA B C D\tD- C- B- A-\t1\tBur-0\n"
-      + "Col 0\t1\tA\tinversion\tB C\tC- B-\t2\tLer-0:Cvi-0\n"
-    expect run_command("--report --reference 'Col  0'", input) == CommandResult { stdout }
+    rows = """
+      Col 0 | 0 | - | inversion | A B C D | D- C- B- A- | 1 | Bur-0
+      Col 0 | 1 | A | inversion | B C     | C- B-       | 2 | Ler-0:Cvi-0
+      """
+    expect run_command("--report --reference 'Col  0'", input)
+      == CommandResult { stdout: table_of(rows) }
   })
 }
 
@@ -176,7 +178,7 @@ test "a report replaces an earlier one, but never the input" with scenarios {
 
     expect run_command("in --report --reference Ler-0 --out table") == CommandResult {}
     expect run_command("--report --out table", input: sample) == CommandResult {}
-    expect read_file("table") == sample_report
+    expect read_file("table") == table_of(sample_rows)
   })
 }
 
@@ -202,7 +204,7 @@ test "a name's colon needs no space if any other is in a comment" with scenarios
   with_tool(() => {
     input = "a:A,B # from chr1:1-9\nb: A chr1:1-5 B\nc:\tA,chr1:1-5,B\nd:A B\n"
     expect run_command("--report", input)
-      == CommandResult { stdout: headings + "a\t1\tA\tinsertion\t-\tchr1:1-5\t2\tb:c\n" }
+      == CommandResult { stdout: table_of("a | 1 | A | insertion | - | chr1:1-5 | 2 | b:c") }
   })
 }
 
@@ -216,13 +218,15 @@ test "a name is one name however its accent is stored, and is shown as it's firs
       d: A cafe\u{301}- C
       e: A cafe C
       """
-    stdout = headings
-      + "Jos\u{e9}\t1\tA\tinversion\tcafe\u{301}\tcafe\u{301}-\t2\tc:d\n"
-      + "Jos\u{e9}\t1\tA\tdeletion+insertion\tcafe\u{301}\tcafe\t1\te\n"
-    expect run_command("--report --reference Jose\u{301}", input) == CommandResult { stdout }
+    rows = """
+      Jos\u{e9} | 1 | A | inversion          | cafe\u{301} | cafe\u{301}- | 2 | c:d
+      Jos\u{e9} | 1 | A | deletion+insertion | cafe\u{301} | cafe         | 1 | e
+      """
+    expect run_command("--report --reference Jose\u{301}", input)
+      == CommandResult { stdout: table_of(rows) }
 
     alike = "a: A caf\u{e9} C\nb: A cafe\u{301} C\n"
-    expect run_command("--report", input: alike) == CommandResult { stdout: headings }
+    expect run_command("--report", input: alike) == CommandResult { stdout: table_of("") }
     expect reader.lines(run_command("", input: alike).stdout).size == 1
   })
 }
@@ -246,11 +250,12 @@ const genes = """
 test "--short cuts the segments' names in a report" with scenarios {
   with_tool(() => {
     write_file("panel.txt", genes)
-    stdout = headings
-      + "Chinese Spring\t1\ttel\tdeletion\t…000100\t-\t1\tMace\n"
-      + "Chinese Spring\t2\t…000100\tinversion\t…000200 …000300\t…000300- …000200-\t2\tNorin 61:Lancer\n"
-      + "Chinese Spring\t5\t…000400\trepeat\t-\t…000400\t1\tMace\n"
-    expect run_command("panel.txt --report --short 6") == CommandResult { stdout }
+    rows = """
+      Chinese Spring | 1 | tel     | deletion  | …000100         | -                 | 1 | Mace
+      Chinese Spring | 2 | …000100 | inversion | …000200 …000300 | …000300- …000200- | 2 | Norin 61:Lancer
+      Chinese Spring | 5 | …000400 | repeat    | -               | …000400           | 1 | Mace
+      """
+    expect run_command("panel.txt --report --short 6") == CommandResult { stdout: table_of(rows) }
   })
 }
 
@@ -274,11 +279,12 @@ test "--short leaves a name whole if cutting it saves nothing, whatever its sign
       Columbia-0: FLC PHYA2- FRI1 AT1G01010
       Cape Verde Islands: FLC FRI1- PHYA2
       """
-    stdout = headings
-      + "Columbia-0\t1\tFLC\tinversion\t…YA2- FRI1\tFRI1- …YA2\t2\tLandsberg erecta:Cape Verde Islands\n"
-      + "Columbia-0\t3\tFRI1\tdeletion\t…010\t-\t1\tCape Verde Islands\n"
+    rows = """
+      Columbia-0 | 1 | FLC  | inversion | …YA2- FRI1 | FRI1- …YA2 | 2 | Landsberg erecta:Cape Verde Islands
+      Columbia-0 | 3 | FRI1 | deletion  | …010       | -          | 1 | Cape Verde Islands
+      """
     expect run_command("--report --short 3 --reference Columbia-0", input)
-      == CommandResult { stdout }
+      == CommandResult { stdout: table_of(rows) }
   })
 }
 
@@ -286,10 +292,11 @@ test "--short counts a letter with its accents as one character" with scenarios 
   with_tool(() => {
     input = "x: re\u{301}gion cafe\u{301} pre\u{301}fe\u{301}re\u{301} сегмент\n"
       + "y: re\u{301}gion сегмент-\n"
-    stdout = headings
-      + "x\t1\t…ion\tdeletion\tcafe\u{301} …e\u{301}re\u{301}\t-\t1\ty\n"
-      + "x\t3\t…e\u{301}re\u{301}\tinversion\t…ент\t…ент-\t1\ty\n"
-    expect run_command("--report --short 3", input) == CommandResult { stdout }
+    rows = """
+      x | 1 | …ion               | deletion  | cafe\u{301} …e\u{301}re\u{301} | -     | 1 | y
+      x | 3 | …e\u{301}re\u{301} | inversion | …ент                           | …ент- | 1 | y
+      """
+    expect run_command("--report --short 3", input) == CommandResult { stdout: table_of(rows) }
   })
 }
 
@@ -300,11 +307,12 @@ test "--short can keep just one character" with scenarios {
       y: chr4:100-200 scaffold_7 scaffold_7
       z: scaffold_7
       """
-    stdout = headings
-      + "x\t0\t-\tdeletion\t…0 …5\t-\t1\tz\n"
-      + "x\t1\t…0\tdeletion\t…5\t-\t1\ty\n"
-      + "x\t3\t…7\trepeat\t-\t…7\t1\ty\n"
-    expect run_command("--report --short 1", input) == CommandResult { stdout }
+    rows = """
+      x | 0 | -  | deletion | …0 …5 | -  | 1 | z
+      x | 1 | …0 | deletion | …5    | -  | 1 | y
+      x | 3 | …7 | repeat   | -     | …7 | 1 | y
+      """
+    expect run_command("--report --short 1", input) == CommandResult { stdout: table_of(rows) }
   })
 }
 

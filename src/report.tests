@@ -1,6 +1,7 @@
 import random
 import ./model
 import ./samples
+import ./tables { table_of }
 
 fn reference(text: Str, name: Str?) -> Text {
   find_reference(panel.parse(text).varieties, name)?.name else "unknown"
@@ -31,12 +32,6 @@ test "the reference is found by any way of storing its name, and by no other nam
 fn report_on(text: Str, short: Kept? = none) -> Text {
   described = panel.parse(text)
   write(described, find_reference(described.varieties, none) else panic("there's a variety"), short)
-}
-
-// The table with these rows, which are lined up with bars in place of tabs.
-fn table_of(rows: Str) -> Text {
-  lines = ["reference | position | after | kind | from | to | count | varieties"] + rows.lines()
-  lines.map(line => "{line.split('|').map(field => field.trim()).join("\t")}\n").join("")
 }
 
 test "the wheat panel's shared changes" {
