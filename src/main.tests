@@ -7,9 +7,33 @@ import ./tables { table_of }
 
 const sample = "# Two varieties\nCol-0: A B+ C D\nLer-0: A, C-, B-, D, D\n"
 
+// The machine starts with the sample in the file `in`.
 fn with_tool(scene: fn()) {
   scenarios.run(main, autostart: false, files: [("in", sample)], scene)
 }
+
+// What the command makes, and the option that asks for it.
+table Product | option: Str {
+  map         | ""
+  report      | "--report"
+}
+
+// Runs a command that should be refused. Expects that it prints nothing on standard output, and
+// that it changes no file and makes none.
+fn run_refused(arguments: Str, input: Str = "") -> CommandResult {
+  before = all_files()
+  ended = run_command(arguments, input)
+  expect ended.stdout == "" and all_files() == before
+  ended
+}
+
+fn all_files() -> Map<Text, List<u8>> { scenarios.main_host().edit_disk(disk => copy disk.files) }
+
+fn refusal(exit_code: Int, message: Str) -> CommandResult {
+  CommandResult { exit_code, stderr: "strandmap: {message}\n" }
+}
+
+// Reading the input
 
 test "reads a file or standard input" with scenarios {
   with_tool(() => {
@@ -23,169 +47,15 @@ test "reads a file or standard input" with scenarios {
   })
 }
 
-test "the title can be chosen" with scenarios {
+test "a file that's missing is refused" with scenarios {
   with_tool(() => {
-    expect run_command("in --title R&D").stdout.contains(">R&amp;D</text>")
+    expect run_refused("x") == refusal(2, "\"x\": no such file or folder")
   })
 }
 
-test "--out saves what would have been printed" with scenarios {
+test "a mistake in the input is refused with its line number" with scenarios {
   with_tool(() => {
-    expect run_command("in --out map.svg") == CommandResult {}
-    expect read_file("map.svg") == run_command("in -o -").stdout
-  })
-}
-
-test "a refused run leaves the input and an earlier map alone" with scenarios {
-  with_tool(() => {
-    message = "strandmap: --out names the input, which the map would overwrite\n"
-    expect run_command("in -o ./in") == CommandResult { exit_code: 2, stderr: message }
-    expect read_file("in") == sample
-
-    write_file("map.svg", "earlier")
-    expect run_command("-o map.svg", input: "x").exit_code == 1
-    expect read_file("map.svg") == "earlier"
-  })
-}
-
-test "a file that's piped in isn't overwritten" with scenarios {
-  with_tool(() => {
-    expect run_command("-o in", input: sample).exit_code == 2
-    expect read_file("in") == sample
-  })
-}
-
-test "a file isn't overwritten when the input is an extract from it" with scenarios {
-  with_tool(() => {
-    whole = "Col-0: A B C\nLer-0: A B- C\nCvi-0: A C\n"
-    write_file("panel.txt", whole)
-    write_file("some.txt", "Col-0: A B C\nCvi-0: A C\n")
-    stderr = "strandmap: --out names the input, which the map would overwrite\n"
-    expect run_command("some.txt --out panel.txt") == CommandResult { exit_code: 2, stderr }
-    expect read_file("panel.txt") == whole
-  })
-}
-
-// What may be done to a file on its way in.
-type Filter = unchanged | some_lines | reordered | joined_to_another | one_line_in_another
-
-fn filtered(lines: [Str], filter: Filter, edit rng: random.Rng) -> Text {
-  var kept = lines.map(line => "{line}")
-  match filter {
-    :unchanged => {}
-    :some_lines => kept = samples.thinned(kept, edit rng)
-    :reordered => rng.shuffle(edit kept)
-    :joined_to_another => kept.insert(0, "other: A B")
-    :one_line_in_another => kept = ["other: A B", "", copy kept[rng.below(kept.size)], "last: B"]
-  }
-
-  kept.join("\n")
-}
-
-test "however its lines arrive, a panel is never replaced, but an earlier map or report is" (
-  lists: Lists,
-  filter: Filter,
-  is_from_windows: Bool,
-  is_piped: Bool,
-  is_report: Bool,
-  seed: u64,
-) with scenarios {
-  var rng = random.new(seed)
-  plain = samples.file(lists)
-  file = if is_from_windows { "\u{feff}{plain.replace("\n", "\r\n")}" } else { plain }
-  extract = filtered(plain.lines(), filter, edit rng)
-  (source, input) = if is_piped { ("", extract[..]) } else { ("extract", "") }
-  options = if is_report { "--report" } else { "" }
-  with_tool(() => {
-    write_file("in", file)
-    write_file("extract", extract)
-    expect run_command("{source} {options} -o in", input).exit_code == 2
-    expect read_file("in") == file
-
-    expect run_command("in {options} -o saved") == CommandResult {}
-    expect run_command("{source} {options} -o saved", input) == CommandResult {}
-    expect read_file("saved") == run_command("{source} {options}", input).stdout
-  })
-}
-
-test "whatever fails, the map is saved whole or not at all" with scenarios {
-  with_tool(() => {
-    write_file("map.svg", "earlier")
-    check_all_or_nothing("in -o map.svg")
-  })
-}
-
-test "each failure has its message and exit code" with scenarios {
-  with_tool(() => {
-    expect run_command("", input: "x: A\ny:")
-      == CommandResult { exit_code: 1, stderr: "strandmap: line 2: 'y' has no segments\n" }
-    expect run_command("x")
-      == CommandResult { exit_code: 2, stderr: "strandmap: \"x\": no such file or folder\n" }
-    expect run_command("in -o missing/map.svg").exit_code == 3
-    expect run_command("--wrong").exit_code == 2
-  })
-}
-
-const sample_rows = """
-  Col-0 | 1 | A | inversion | B C | C- B- | 1 | Ler-0
-  Col-0 | 4 | D | repeat    | -   | D     | 1 | Ler-0
-  """
-
-test "--report gives a table in place of the map, and ignores the title" with scenarios {
-  with_tool(() => {
-    expect run_command("in --report") == CommandResult { stdout: table_of(sample_rows) }
-    expect run_command("--report --title Ignored", input: "x: A B- A\ny: A+, B-, A\n")
-      == CommandResult { stdout: table_of("") }
-  })
-}
-
-test "--reference names the variety to compare with" with scenarios {
-  with_tool(() => {
-    input = "Ler-0: A C- B- D\nCvi-0: A C- B- D\nCol 0: A+ B C D\nBur-0: D- C- B- A-\n"
-    rows = """
-      Col 0 | 0 | - | inversion | A B C D | D- C- B- A- | 1 | Bur-0
-      Col 0 | 1 | A | inversion | B C     | C- B-       | 2 | Ler-0:Cvi-0
-      """
-    expect run_command("--report --reference 'Col  0'", input)
-      == CommandResult { stdout: table_of(rows) }
-  })
-}
-
-test "a refused report has its message and exit code, and leaves an earlier one alone"
-    with scenarios {
-  with_tool(() => {
-    write_file("table", "earlier")
-    expect run_command("in --report --reference col-0 -o table")
-      == CommandResult { exit_code: 2, stderr: "strandmap: there's no variety called 'col-0'\n" }
-    expect run_command("--report --reference z -o table", input: "x: A\ny:")
-      == CommandResult { exit_code: 1, stderr: "strandmap: line 2: 'y' has no segments\n" }
-
-    alone = run_command("in --reference Col-0 -o table")
-    expect alone.exit_code == 2 and alone.stderr.contains("--reference needs --report")
-    expect read_file("table") == "earlier"
-
-    unsaved = run_command("in --report -o missing/table")
-    expect unsaved.exit_code == 3 and unsaved.stderr.contains("can't write the report")
-  })
-}
-
-test "a report replaces an earlier one, but never the input" with scenarios {
-  with_tool(() => {
-    stderr = "strandmap: --out names the input, which the report would overwrite\n"
-    expect run_command("in --report --out in") == CommandResult { exit_code: 2, stderr }
-    expect run_command("--report --out in", input: sample) == CommandResult { exit_code: 2, stderr }
-    expect read_file("in") == sample
-
-    expect run_command("in --report --reference Ler-0 --out table") == CommandResult {}
-    expect run_command("--report --out table", input: sample) == CommandResult {}
-    expect read_file("table") == table_of(sample_rows)
-  })
-}
-
-test "whatever fails, the report is saved whole or not at all" with scenarios {
-  with_tool(() => {
-    write_file("table", "earlier")
-    check_all_or_nothing("in --report -o table")
+    expect run_refused("", input: "x: A\ny:") == refusal(1, "line 2: 'y' has no segments")
   })
 }
 
@@ -193,10 +63,10 @@ test "a missing colon or newline is refused, though the line has another colon" 
   with_tool(() => {
     message =
       "a variety's name needs a colon and a space after it, since the line has another colon"
-    expect run_command("--report", input: "a: chr1:1-5 chr1:6-9\nb chr1:1-5 chr1:6-9\n")
-      == CommandResult { exit_code: 1, stderr: "strandmap: line 2: {message}\n" }
-    expect run_command("", input: "# two files, joined\nc:A,B\na:A,Bb:B,A\n")
-      == CommandResult { exit_code: 1, stderr: "strandmap: line 3: {message}\n" }
+    expect run_refused("--report", input: "a: chr1:1-5 chr1:6-9\nb chr1:1-5 chr1:6-9\n")
+      == refusal(1, "line 2: {message}")
+    expect run_refused("", input: "# two files, joined\nc:A,B\na:A,Bb:B,A\n")
+      == refusal(1, "line 3: {message}")
   })
 }
 
@@ -233,11 +103,68 @@ test "a name is one name however its accent is stored, and is shown as it's firs
 
 test "a variety that's named with its accent stored both ways is named twice" with scenarios {
   with_tool(() => {
-    stderr = "strandmap: line 3: there's already a variety called 'Jos\u{e9}'\n"
-    expect run_command("", input: "Jos\u{e9}: A B\nJose: A B\nJose\u{301}: A B-\n")
-      == CommandResult { exit_code: 1, stderr }
+    expect run_refused("", input: "Jos\u{e9}: A B\nJose: A B\nJose\u{301}: A B-\n")
+      == refusal(1, "line 3: there's already a variety called 'Jos\u{e9}'")
   })
 }
+
+// Options of the map and the report
+
+test "an unknown option is refused" with scenarios {
+  with_tool(() => { expect run_refused("--wrong").exit_code == 2 })
+}
+
+test "the title can be chosen" with scenarios {
+  with_tool(() => {
+    expect run_command("in --title R&D").stdout.contains(">R&amp;D</text>")
+  })
+}
+
+const sample_rows = """
+  Col-0 | 1 | A | inversion | B C | C- B- | 1 | Ler-0
+  Col-0 | 4 | D | repeat    | -   | D     | 1 | Ler-0
+  """
+
+test "--report gives a table in place of the map, and ignores the title" with scenarios {
+  with_tool(() => {
+    expect run_command("in --report") == CommandResult { stdout: table_of(sample_rows) }
+    expect run_command("--report --title Ignored", input: "x: A B- A\ny: A+, B-, A\n")
+      == CommandResult { stdout: table_of("") }
+  })
+}
+
+test "--reference names the variety to compare with" with scenarios {
+  with_tool(() => {
+    input = "Ler-0: A C- B- D\nCvi-0: A C- B- D\nCol 0: A+ B C D\nBur-0: D- C- B- A-\n"
+    rows = """
+      Col 0 | 0 | - | inversion | A B C D | D- C- B- A- | 1 | Bur-0
+      Col 0 | 1 | A | inversion | B C     | C- B-       | 2 | Ler-0:Cvi-0
+      """
+    expect run_command("--report --reference 'Col  0'", input)
+      == CommandResult { stdout: table_of(rows) }
+  })
+}
+
+test "--reference is refused for an unknown name, or without --report" with scenarios {
+  with_tool(() => {
+    write_file("table", "earlier")
+    expect run_refused("in --report --reference col-0 -o table")
+      == refusal(2, "there's no variety called 'col-0'")
+
+    alone = run_refused("in --reference Col-0 -o table")
+    expect alone.exit_code == 2 and alone.stderr.contains("--reference needs --report")
+  })
+}
+
+test "a mistake in the input comes before an unknown reference" with scenarios {
+  with_tool(() => {
+    write_file("table", "earlier")
+    expect run_refused("--report --reference z -o table", input: "x: A\ny:")
+      == refusal(1, "line 2: 'y' has no segments")
+  })
+}
+
+// Shortening names
 
 const genes = """
   Chinese Spring: tel TraesCS1A02G000100 TraesCS1A02G000200 TraesCS1A02G000300 TraesCS1A02G000400
@@ -317,18 +244,123 @@ test "--short can keep just one character" with scenarios {
 }
 
 test "--short only takes a whole number from 1 up" with scenarios {
-  command = "{each("", "--report")} --short {each("0", "six", "-3", "2.5", "''", "")}"
+  command = "{each(Product.all).option} --short {each("0", "six", "-3", "2.5", "''", "")}"
   with_tool(() => {
-    refused = run_command(command, input: "x: A B\n")
-    expect refused.exit_code == 2 and refused.stdout == "" and refused.stderr.contains("--short")
+    refused = run_refused(command, input: "x: A B\n")
+    expect refused.exit_code == 2 and refused.stderr.contains("--short")
   })
 }
 
 test "--short doesn't cut a name in a message about a mistake" with scenarios {
   with_tool(() => {
     input = "x: TraesCS1A02G000100 TraesCS1A02G000200\ny: TraesCS1A02G000100 TraesCS1A02G000200--\n"
-    stderr = "strandmap: line 2: in 'TraesCS1A02G000200--', "
-      + "expected a segment's name and then at most one + or -\n"
-    expect run_command("--short 6", input) == CommandResult { exit_code: 1, stderr }
+    problem = "in 'TraesCS1A02G000200--', expected a segment's name and then at most one + or -"
+    expect run_refused("--short 6", input) == refusal(1, "line 2: {problem}")
+  })
+}
+
+// Saving
+
+test "--out saves what would have been printed" with scenarios {
+  product = each(Product.all)
+  with_tool(() => {
+    expect run_command("in {product.option} --out saved") == CommandResult {}
+    expect read_file("saved") == run_command("in {product.option} -o -").stdout
+  })
+}
+
+test "a report replaces one that had another reference" with scenarios {
+  with_tool(() => {
+    expect run_command("in --report --reference Ler-0 --out table") == CommandResult {}
+    expect run_command("--report --out table", input: sample) == CommandResult {}
+    expect read_file("table") == table_of(sample_rows)
+  })
+}
+
+test "whatever fails, a map or report is saved whole or not at all" with scenarios {
+  product = each(Product.all)
+  with_tool(() => {
+    write_file("saved", "earlier")
+    check_all_or_nothing("in {product.option} -o saved")
+  })
+}
+
+test "a map or report that can't be written exits with 3" with scenarios {
+  product = each(Product.all)
+  with_tool(() => {
+    unsaved = run_refused("in {product.option} -o missing/saved")
+    expect unsaved.exit_code == 3 and unsaved.stderr.contains("can't write the {product.name}")
+  })
+}
+
+test "a mistake in the input leaves an earlier map or report alone" with scenarios {
+  product = each(Product.all)
+  with_tool(() => {
+    write_file("saved", "earlier")
+    expect run_refused("{product.option} -o saved", input: "x").exit_code == 1
+  })
+}
+
+// Protecting the input from --out
+
+fn expect_no_overwrite(product: Product, arguments: Str, input: Str = "") {
+  expect run_refused("{product.option} {arguments}", input)
+    == refusal(2, "--out names the input, which the {product.name} would overwrite")
+}
+
+test "the input isn't overwritten, whether it's named or piped in" with scenarios {
+  product = each(Product.all)
+  with_tool(() => {
+    expect_no_overwrite(product, "in --out in")
+    expect_no_overwrite(product, "in -o ./in")
+    expect_no_overwrite(product, "-o in", input: sample)
+  })
+}
+
+test "a file isn't overwritten when the input is an extract from it" with scenarios {
+  with_tool(() => {
+    write_file("panel.txt", "Col-0: A B C\nLer-0: A B- C\nCvi-0: A C\n")
+    write_file("some.txt", "Col-0: A B C\nCvi-0: A C\n")
+    expect_no_overwrite(:map, "some.txt --out panel.txt")
+  })
+}
+
+// What may be done to a file on its way in.
+type Filter = unchanged | some_lines | reordered | joined_to_another | one_line_in_another
+
+fn filtered(lines: [Str], filter: Filter, edit rng: random.Rng) -> Text {
+  var kept = lines.map(line => "{line}")
+  match filter {
+    :unchanged => {}
+    :some_lines => kept = samples.thinned(kept, edit rng)
+    :reordered => rng.shuffle(edit kept)
+    :joined_to_another => kept.insert(0, "other: A B")
+    :one_line_in_another => kept = ["other: A B", "", copy kept[rng.below(kept.size)], "last: B"]
+  }
+
+  kept.join("\n")
+}
+
+test "however its lines arrive, a panel is never replaced, but an earlier map or report is" (
+  lists: Lists,
+  filter: Filter,
+  is_from_windows: Bool,
+  is_piped: Bool,
+  product: Product,
+  seed: u64,
+) with scenarios {
+  var rng = random.new(seed)
+  plain = samples.file(lists)
+  file = if is_from_windows { "\u{feff}{plain.replace("\n", "\r\n")}" } else { plain }
+  extract = filtered(plain.lines(), filter, edit rng)
+  (source, input) = if is_piped { ("", extract[..]) } else { ("extract", "") }
+  with_tool(() => {
+    write_file("in", file)
+    write_file("extract", extract)
+    expect_no_overwrite(product, "{source} -o in", input)
+
+    expect run_command("in {product.option} -o saved") == CommandResult {}
+    expect run_command("{source} {product.option} -o saved", input) == CommandResult {}
+    expect read_file("saved") == run_command("{source} {product.option}", input).stdout
   })
 }
