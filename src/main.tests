@@ -47,6 +47,19 @@ test "reads a file or standard input" with scenarios {
   })
 }
 
+test "reads files from Windows that were joined, with their comments and odd names" with scenarios {
+  with_tool(() => {
+    first = "\u{feff}Col-0#1: A,B,C,#old\r\n"
+    second = "\u{feff}# batch: two\r\nGolden   Promise:\tA; B- C\r\n"
+    write_file("joined.txt", first + second)
+    rows = """
+      Col-0#1 | 0 | - | deletion+insertion | A | A; | 1 | Golden Promise
+      Col-0#1 | 1 | A | inversion          | B | B- | 1 | Golden Promise
+      """
+    expect run_command("joined.txt --report") == CommandResult { stdout: table_of(rows) }
+  })
+}
+
 test "a file that's missing is refused" with scenarios {
   with_tool(() => {
     expect run_refused("x") == refusal(2, "\"x\": no such file or folder")
@@ -56,6 +69,8 @@ test "a file that's missing is refused" with scenarios {
 test "a mistake in the input is refused with its line number" with scenarios {
   with_tool(() => {
     expect run_refused("", input: "x: A\ny:") == refusal(1, "line 2: 'y' has no segments")
+    expect run_refused("--report", input: "a: A B\nb: A B-\u{200b}\n")
+      == refusal(1, "line 2: the line has an invisible character, U+200B")
   })
 }
 
@@ -133,6 +148,18 @@ test "--report gives a table in place of the map, and ignores the title" with sc
   })
 }
 
+test "an inversion that holds a segment read both ways is reported as moves" with scenarios {
+  with_tool(() => {
+    rows = """
+      r | 1 | A  | move      | B | D- | 1 | v
+      r | 3 | T  | inversion | C | C- | 1 | v
+      r | 5 | T- | move      | D | B- | 1 | v
+      """
+    expect run_command("- --report --out -", input: "r: A B T C T- D E\nv: A D- T C- T- B- E\n")
+      == CommandResult { stdout: table_of(rows) }
+  })
+}
+
 test "--reference names the variety to compare with" with scenarios {
   with_tool(() => {
     input = "Ler-0: A C- B- D\nCvi-0: A C- B- D\nCol 0: A+ B C D\nBur-0: D- C- B- A-\n"
@@ -161,6 +188,8 @@ test "a mistake in the input comes before an unknown reference" with scenarios {
     write_file("table", "earlier")
     expect run_refused("--report --reference z -o table", input: "x: A\ny:")
       == refusal(1, "line 2: 'y' has no segments")
+    expect run_refused("--report --reference x", input: "# only a note\n\n")
+      == refusal(1, "there are no varieties to draw")
   })
 }
 
@@ -212,6 +241,20 @@ test "--short leaves a name whole if cutting it saves nothing, whatever its sign
       """
     expect run_command("--report --short 3 --reference Columbia-0", input)
       == CommandResult { stdout: table_of(rows) }
+  })
+}
+
+test "--short leaves names whole if they end alike" with scenarios {
+  with_tool(() => {
+    input = """
+      x: tel TraesCS1A02G000100 TraesCS1A02G000200
+      y: tel TraesCS1B02G000100 TraesCS1A02G000200-
+      """
+    rows = """
+      x | 1 | tel                | deletion+insertion | TraesCS1A02G000100 | TraesCS1B02G000100 | 1 | y
+      x | 2 | TraesCS1A02G000100 | inversion          | …000200            | …000200-           | 1 | y
+      """
+    expect run_command("--report --short 6", input) == CommandResult { stdout: table_of(rows) }
   })
 }
 
@@ -286,9 +329,9 @@ test "whatever fails, a map or report is saved whole or not at all" with scenari
 }
 
 test "a map or report that can't be written exits with 3" with scenarios {
-  product = each(Product.all)
+  (product, source) = (each(Product.all), each("in", ""))
   with_tool(() => {
-    unsaved = run_refused("in {product.option} -o missing/saved")
+    unsaved = run_refused("{source} {product.option} --out missing/saved", input: "a: A B\n")
     expect unsaved.exit_code == 3 and unsaved.stderr.contains("can't write the {product.name}")
   })
 }
@@ -298,6 +341,8 @@ test "a mistake in the input leaves an earlier map or report alone" with scenari
   with_tool(() => {
     write_file("saved", "earlier")
     expect run_refused("{product.option} -o saved", input: "x").exit_code == 1
+    expect run_refused("{product.option} --out saved", input: "a: A B\n\n# note\nb: A B–\n")
+      == refusal(1, "line 4: 'B–' has a dash, but only a plain - after the name means backward")
   })
 }
 
@@ -322,6 +367,14 @@ test "a file isn't overwritten when the input is an extract from it" with scenar
     write_file("panel.txt", "Col-0: A B C\nLer-0: A B- C\nCvi-0: A C\n")
     write_file("some.txt", "Col-0: A B C\nCvi-0: A C\n")
     expect_no_overwrite(:map, "some.txt --out panel.txt")
+  })
+}
+
+test "a file isn't overwritten when it has just a comment of the input" with scenarios {
+  with_tool(() => {
+    write_file("new.txt", "# batch one\nx: A\n")
+    write_file("old.txt", "  # batch one  \nold: B\n")
+    expect_no_overwrite(:map, "new.txt --out old.txt")
   })
 }
 
