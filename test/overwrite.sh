@@ -3,18 +3,18 @@ set -eu
 # However some of a panel's lines reach the program, and however many there are, --out leaves that panel
 # alone. It still saves over its own earlier map or report.
 
-# Each of these sends the file `part` to the program in its own way.
-piped() { cat part | "$PROGRAM" "$@"; }
-piped_by_name() { cat part | "$PROGRAM" /dev/stdin "$@"; }
-substituted() { "$PROGRAM" <(cat part) "$@"; }
-named() { "$PROGRAM" part "$@"; }
-redirected() { "$PROGRAM" "$@" < part; }
-partly_read() { { read -r _; "$PROGRAM" "$@"; } < part; }
-descriptor() { "$PROGRAM" /dev/fd/3 "$@" 3< part; }
-here_string() { "$PROGRAM" "$@" <<< "$(cat part)"; }
+# Each of these sends the file $source to the program in its own way.
+piped() { cat "$source" | "$PROGRAM" "$@"; }
+piped_by_name() { cat "$source" | "$PROGRAM" /dev/stdin "$@"; }
+substituted() { "$PROGRAM" <(cat "$source") "$@"; }
+named() { "$PROGRAM" "$source" "$@"; }
+redirected() { "$PROGRAM" "$@" < "$source"; }
+partly_read() { { read -r _; "$PROGRAM" "$@"; } < "$source"; }
+descriptor() { "$PROGRAM" /dev/fd/3 "$@" 3< "$source"; }
+here_string() { "$PROGRAM" "$@" <<< "$(cat "$source")"; }
 here_document() {
   "$PROGRAM" "$@" << END
-$(cat part)
+$(cat "$source")
 END
 }
 
@@ -22,28 +22,49 @@ routes=(piped piped_by_name substituted named redirected partly_read descriptor 
 failed=0
 
 wrong() {
-  echo "$route, $count lines, $product: $1"
+  echo "$source, $route, $count lines, $product: $1"
   failed=1
 }
+
+# The input is the panel itself or is made from it, and --out names the panel or a link to it.
+check_refusing() {
+  for source in panel part reordered; do
+    for out in panel link; do
+      cp original panel
+      code=0
+      "$route" "${options[@]}" --out "$out" 2> err || code=$?
+      cmp -s original panel || wrong "--out $out overwrote the panel"
+      [ "$code" = 2 ] && grep -q "which the $product would overwrite" err || wrong "--out $out wasn't refused"
+    done
+  done
+}
+
+check_saving() {
+  source=part
+  cp earlier saved
+  "$route" "${options[@]}" --out saved || wrong "it wasn't saved over an earlier one"
+  "$route" "${options[@]}" | cmp -s saved - || wrong "what was saved isn't what's printed"
+
+  # Only partly_read leaves a line out.
+  [ "$route" = partly_read ] || cmp -s saved expected || wrong "it differs from what the named file gives"
+}
+
+ln -s panel link
 
 # Bash sends a small here-string through a pipe, and a large one through a file.
 for count in 100 9000; do
   seq "$count" | sed 's/.*/v&: A B C/' > original
   grep -v '^v7:' original > part
+  sort -r original > reordered
   for product in map report; do
     options=()
     if [ "$product" = report ]; then options=(--report); fi
 
+    "$PROGRAM" original "${options[@]}" --out earlier
+    "$PROGRAM" part "${options[@]}" > expected
     for route in "${routes[@]}"; do
-      cp original panel
-      code=0
-      "$route" "${options[@]}" --out panel 2> err || code=$?
-      cmp -s original panel || wrong "the panel was overwritten"
-      [ "$code" = 2 ] && grep -q "which the $product would overwrite" err || wrong "it wasn't refused"
-
-      "$PROGRAM" original "${options[@]}" --out saved
-      "$route" "${options[@]}" --out saved || wrong "it wasn't saved over an earlier one"
-      "$route" "${options[@]}" | cmp -s saved - || wrong "what was saved isn't what's printed"
+      check_refusing
+      check_saving
     done
   done
 done

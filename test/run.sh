@@ -1,6 +1,7 @@
 #!/bin/sh
 set -eu
 # Tests the output and exit codes of the built program, $PROGRAM. It runs in an empty folder.
+# The ways of sending the input are tried in overwrite.sh.
 
 # Runs a command, saves what it prints in the files out and err, and checks its exit code.
 expect_exit() {
@@ -21,23 +22,7 @@ expect_text() {
 printf 'Col-0: A B C\nLer-0: A B- C\n' > in
 expect_exit 0 "$PROGRAM" in
 expect_text out '<title>Ler-0: A B- C</title>'
-
 cp out printed
-expect_exit 0 "$PROGRAM" --out map.svg < in
-cmp printed map.svg
-cat in | "$PROGRAM" | cmp printed -
-
-# The input is safe under any of its names.
-cp in original
-ln -s in link
-expect_exit 2 "$PROGRAM" in --out link
-expect_exit 2 "$PROGRAM" --out in < in
-sort -r in | expect_exit 2 "$PROGRAM" --out link
-cat in | expect_exit 2 "$PROGRAM" /dev/stdin --out in
-{ read -r _; expect_exit 2 "$PROGRAM" --out in; } < in
-expect_exit 2 "$PROGRAM" --report in --out link
-sort -r in | expect_exit 2 "$PROGRAM" --report --out in
-cmp original in
 
 # A pipeline can still send its map to a stream.
 echo earlier > log
