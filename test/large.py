@@ -4,12 +4,13 @@ to its arrowhead, and checks that none grazes a box, runs along another or pinch
 import bisect
 import functools
 import math
-import os
 import random
 import re
-import subprocess
 from collections import namedtuple
 import xml.etree.ElementTree as ElementTree
+
+from panels import family, file_of, pass_through, segments
+from program import run
 
 SVG = "{http://www.w3.org/2000/svg}"
 
@@ -24,35 +25,13 @@ Bend = namedtuple("Bend", "y end_y x length pull width")
 Turn = namedtuple("Turn", "top bottom x radius width")
 
 
-def mutated(passes, rng):
-    """Returns the passes with one deletion, inversion, repeat, move or substitution."""
-    start = rng.randrange(len(passes))
-    end = start + rng.randint(1, 4)
-    before, stretch, after = passes[:start], passes[start:end], passes[end:]
-    rest = before + after
-    target = rng.randrange(len(rest))
-    return rng.choice([
-        rest,
-        before + [(name, not backward) for name, backward in reversed(stretch)] + after,
-        before + stretch * 2 + after,
-        rest[:target] + stretch + rest[target:],
-        before + [(name + "x", backward) for name, backward in stretch] + after,
-    ])
-
-
-def family(variety_count, segment_count, rng):
-    lists = [[(f"s{number}", False) for number in range(segment_count)]]
-    while len(lists) < variety_count:
-        child = rng.choice(lists)
-        for _ in range(rng.randrange(10)):
-            child = mutated(child, rng)
-        lists.append(child)
-    return lists
+def related(variety_count, segment_count, rng):
+    return family(variety_count, segments(segment_count), rng, longest=4, most_changes=9)
 
 
 def shuffled(variety_count, segment_count, rng):
     return [
-        [(f"s{number}", rng.random() < 0.5) for number in rng.sample(range(segment_count), segment_count)]
+        [pass_through(segment, rng.random() < 0.5) for segment in rng.sample(segments(segment_count), segment_count)]
         for _ in range(variety_count)
     ]
 
@@ -149,7 +128,7 @@ def follow(line, columns):
                 if top <= box_bottom and box_top <= bottom:
                     is_across = piece.command == "H" and left < lefts[column] and rights[column] < right
                     assert is_across and box_top < top and bottom < box_bottom, f"{piece} grazes {name}"
-                    passes.append((name, travels_left != points_left))
+                    passes.append(pass_through(name, travels_left != points_left))
     return passes
 
 
@@ -271,12 +250,7 @@ def check_curves(lines, column_lefts):
 
 
 def check(lists):
-    text = "".join(
-        f"v{number}: {' '.join(name + '-' * backward for name, backward in passes)}\n"
-        for number, passes in enumerate(lists)
-    )
-    run = subprocess.run([os.environ["PROGRAM"]], input=text.encode(), stdout=subprocess.PIPE, check=True)
-    root = ElementTree.fromstring(run.stdout)
+    root = ElementTree.fromstring(run(file_of(lists)))
     columns, key = read_columns(root), read_key(root)
 
     strands = [group for group in root.iter(SVG + "g") if group.get("class") == "strand"]
@@ -299,8 +273,8 @@ def check(lists):
 
 
 rng = random.Random(1)
-check(family(100, 10_000, rng))
-check(family(1_000, 100, rng))
+check(related(100, 10_000, rng))
+check(related(1_000, 100, rng))
 check(shuffled(10, 300, rng))
-check([passes for passes in family(100, 100, rng) for _ in range(rng.choice([1, 1, 1, 14, 18, 300]))])
-check([[("a", False)] * 10_000, [("a", True)] * 10_001])
+check([passes for passes in related(100, 100, rng) for _ in range(rng.choice([1, 1, 1, 14, 18, 300]))])
+check([["a"] * 10_000, ["a-"] * 10_001])

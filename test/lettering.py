@@ -11,6 +11,8 @@ import subprocess
 import sys
 import unicodedata
 
+from program import run
+
 MEASURE = """<pre id="found"></pre><script>
 const area = element => element.getBoundingClientRect();
 const holds = (outer, inner) => outer.left <= inner.left && inner.right <= outer.right;
@@ -33,8 +35,8 @@ document.getElementById("found").textContent = JSON.stringify(found);
 </script>"""
 
 
-def output_of(*command, text=""):
-    return subprocess.run(command, input=text.encode(), capture_output=True, check=True, timeout=300).stdout.decode()
+def output_of(*command):
+    return subprocess.run(command, input=b"", capture_output=True, check=True, timeout=300).stdout.decode()
 
 
 def skip(reason):
@@ -52,7 +54,7 @@ def map_of(letter):
     one strand has its tips between boxes."""
     name = letter * 30
     panel = f"{name}: first {name} {name * 2}- last\n{name}2: {name}\n"
-    return output_of(os.environ["PROGRAM"], "--short", "40", f"--title={name * 10}", text=panel)
+    return run(panel, "--short", "40", f"--title={name * 10}")
 
 
 if not shutil.which("chromium") or not shutil.which("fc-match"):

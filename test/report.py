@@ -1,49 +1,21 @@
 #!/usr/bin/env python3
 """Reports on large panels with the built program. It rebuilds every variety from the table alone, and
 checks that a report on 500 related varieties of 2,000 segments takes no longer than their map."""
-import os
 import random
 import resource
-import subprocess
+
+from panels import family, file_of, segments, turned
+from program import run
 
 HEADINGS = "reference position after kind from to count varieties".split()
 
 
-def turned(words):
-    return [word[:-1] if word.endswith("-") else word + "-" for word in reversed(words)]
-
-
-def mutated(words, longest, rng):
-    """Returns the words with one deletion, inversion, row of inversions, repeat, move or substitution."""
-    start = rng.randrange(len(words))
-    end = start + rng.randint(1, longest)
-    before, stretch, after = words[:start], words[start:end], words[end:]
-    return rng.choice([
-        before + after,
-        before + turned(stretch) + after,
-        before + turned(stretch)[::-1] + after,
-        before + stretch * 2 + after,
-        before + after + stretch,
-        before + ["x" + word for word in stretch] + after,
-    ])
-
-
-def family(variety_count, ancestor, longest, rng):
-    lists = [ancestor]
-    while len(lists) < variety_count:
-        child = rng.choice(lists)
-        for _ in range(rng.randrange(6)):
-            child = mutated(child, longest, rng)
-        lists.append(child)
-    return lists
-
-
-def run(*arguments):
-    """Returns the output and the processor time, which other work on the machine changes little."""
+def time_of(file, *options):
+    """The program's processor time, which other work on the machine changes little."""
     before = resource.getrusage(resource.RUSAGE_CHILDREN)
-    output = subprocess.run([os.environ["PROGRAM"], "in", *arguments], stdout=subprocess.PIPE, check=True).stdout
+    run(file, *options)
     after = resource.getrusage(resource.RUSAGE_CHILDREN)
-    return output, after.ru_utime + after.ru_stime - before.ru_utime - before.ru_stime
+    return after.ru_utime + after.ru_stime - before.ru_utime - before.ru_stime
 
 
 def rebuilt(reference, changes):
@@ -65,11 +37,8 @@ def rebuilt(reference, changes):
 
 
 def check(lists):
-    """Leaves the panel in the file `in`."""
-    with open("in", "w") as file:
-        file.writelines(f"v{number}: {' '.join(words)}\n" for number, words in enumerate(lists))
-
-    headings, *rows = [line.split("\t") for line in run("--report", "--reference", "v0")[0].decode().splitlines()]
+    table = run(file_of(lists), "--report", "--reference", "v0")
+    headings, *rows = [line.split("\t") for line in table.splitlines()]
     assert headings == HEADINGS
     assert len({tuple(row[:6]) for row in rows}) == len(rows), "two rows have the same change"
 
@@ -88,17 +57,15 @@ def check(lists):
         assert rebuilt(reference, changes[number]) == words, f"v{number}'s rows don't give back its list"
 
 
-def segments(count):
-    return [f"s{number}" for number in range(count)]
-
-
 rng = random.Random(1)
 for longest in [4, 200]:
-    check(family(500, segments(2_000), longest, rng))
-    report_time, map_time = min(run("--report")[1] for _ in range(3)), run()[1]
+    lists = family(500, segments(2_000), rng, longest=longest, most_changes=5)
+    check(lists)
+    file = file_of(lists)
+    report_time, map_time = min(time_of(file, "--report") for _ in range(3)), time_of(file)
     assert report_time <= map_time, f"the report took {report_time:.2f} s, and the map {map_time:.2f} s"
 
-check(family(5, segments(100_000), 10_000, rng))
-check(family(10, rng.choices(["a", "b", "c", "a-"], k=10_000), 1_000, rng))
+check(family(5, segments(100_000), rng, longest=10_000, most_changes=5))
+check(family(10, rng.choices(["a", "b", "c", "a-"], k=10_000), rng, longest=1_000, most_changes=5))
 check([rng.sample(segments(2_000), 2_000) for _ in range(20)])
 check([["a"] * 10_000, ["a-"] * 10_001])

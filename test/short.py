@@ -1,40 +1,34 @@
 #!/usr/bin/env python3
 """Runs --short on a large panel of gene names, some of which end alike. Its map and report have to be those
 of the same panel with its segments renamed, except that the map's tooltips keep the full names."""
-import os
 import random
 import re
-import subprocess
 from collections import Counter
+
+from panels import file_of, segment_of
+from program import run
 
 TOOLTIP = re.compile("<title>.*</title>")
 
 
-def file_of(lists, names):
-    return "".join(
-        f"v{number}: {' '.join(names[segment] + sign for segment, sign in passes)}\n"
-        for number, passes in enumerate(lists)
-    )
-
-
-def run(file, *arguments):
-    command = [os.environ["PROGRAM"], *arguments]
-    return subprocess.run(command, input=file.encode(), stdout=subprocess.PIPE, check=True).stdout.decode()
+def shortened(word, endings):
+    """The pass as --short 6 should show it. `endings` counts the segments that end in each way."""
+    segment = segment_of(word)
+    return word if endings[segment[-6:]] > 1 else "…" + word.removeprefix(segment[:-6])
 
 
 rng = random.Random(1)
 count = 20_000
-genes = [f"TraesCS1{genome}02G{number:06}" for genome in "AB" for number in range(count)]
+genes, twins = [[f"TraesCS1{genome}02G{number:06}" for number in range(count)] for genome in "AB"]
 
 # Each variety has a few passes turned, and a few segments swapped for their twins in the B genome.
-lists = [[(segment, "") for segment in range(count)] for _ in range(20)]
+lists = [list(genes) for _ in range(20)]
 for passes in lists[1:]:
     for at in rng.sample(range(count), 200):
-        passes[at] = rng.choice([(at, "-"), (count + at, "")])
+        passes[at] = rng.choice([genes[at] + "-", twins[at]])
 
-endings = Counter(genes[segment][-6:] for segment in {segment for passes in lists for segment, _ in passes})
-shown = [gene if endings[gene[-6:]] > 1 else "…" + gene[-6:] for gene in genes]
-whole, renamed = file_of(lists, genes), file_of(lists, shown)
+endings = Counter(segment[-6:] for segment in {segment_of(word) for passes in lists for word in passes})
+whole, renamed = file_of(lists), file_of([[shortened(word, endings) for word in passes] for passes in lists])
 
 assert run(whole, "--report", "--short", "6") == run(renamed, "--report"), "the reports differ"
 
