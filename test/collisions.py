@@ -63,27 +63,41 @@ def neighbors(curves, ends):
 
 
 def spot(bend, t):
-    """Returns a point of the bend, and the curve's derivative there."""
-    rise, u = bend.end_y - bend.y, 1 - t
+    """The point of the bend's center line at t, which goes from 0 to 1."""
+    u = 1 - t
     x = bend.x + 3 * u * t * (u * bend.pull + t * (bend.length - bend.pull)) + t**3 * bend.length
-    y = bend.y + rise * t * t * (3 - 2 * t)
-    return x, y, 3 * (u * u + t * t) * bend.pull + 6 * u * t * (bend.length - 2 * bend.pull), 6 * u * t * rise
+    return x, bend.y + (bend.end_y - bend.y) * t * t * (3 - 2 * t)
+
+
+def least_along(bend, measure):
+    """Returns the least that `measure` gives for a point of the bend, and that point. There may be several
+    dips, so it looks along the whole bend before it closes in to a tenth of a pixel."""
+    step = 1 / 20
+    value, best = min((measure(spot(bend, at * step)), at * step) for at in range(21))
+    while step * bend.length > 0.1:
+        step /= 2
+        for t in [best - step, best + step]:
+            if 0 <= t <= 1 and (found := measure(spot(bend, t))) < value:
+                value, best = found, t
+                break
+    return value, spot(bend, best)
+
+
+def clearance(point, bend):
+    """How far the point is from the bend's center line, which goes on level beyond its ends. It's negative
+    if the point is below the line."""
+    x, y = point
+    distance_to = functools.partial(math.dist, point)
+    _, on_curve = least_along(bend, distance_to)
+    before, after = (min(x, bend.x), bend.y), (max(x, bend.x + bend.length), bend.end_y)
+    nearest = min([before, on_curve, after], key=distance_to)
+    return math.copysign(distance_to(nearest), nearest[1] - y)
 
 
 @functools.cache
 def distance_between(upper, lower):
-    """The least distance between two center lines. It's negative if the upper one dips below."""
-    least, t = math.inf, 0
-    for step in range(21):
-        x, y, _, _ = spot(upper, step / 20)
-        for _ in range(4):  # Slides along the lower curve to the nearest point.
-            near_x, near_y, dx, dy = spot(lower, t)
-            t = min(max(t + ((x - near_x) * dx + (y - near_y) * dy) / (dx * dx + dy * dy), 0), 1)
-        near_x, near_y, dx, dy = spot(lower, t)
-
-        # This is measured square to the lower line, which goes on level beyond its ends.
-        least = min(least, ((near_y - y) * dx - (near_x - x) * dy) / math.hypot(dx, dy))
-    return least
+    """The least distance from the upper bend to the lower one's center line. It's negative if it dips below."""
+    return least_along(upper, lambda point: clearance(point, lower))[0]
 
 
 def are_plainly_apart(upper, lower, reach):

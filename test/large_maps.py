@@ -49,4 +49,5 @@ check(related(100, 10_000, rng))
 check(related(1_000, 100, rng))
 check(shuffled(10, 300, rng))
 check([passes for passes in related(100, 100, rng) for _ in range(rng.choice([1, 1, 1, 14, 18, 300]))])
+check([["B", "A", "B", "D"]] * 60 + [["A-", "B", "C", "C"]] * 15)  # Its strands are thicker than their bends are tall.
 check([["a"] * 10_000, ["a-"] * 10_001])
