@@ -1,7 +1,7 @@
 import random
 import ./model
 import ./panel
-import ./samples { Words }
+import ./samples { SmallList }
 
 // Each change as in "1 inversion: B C > C- B-", by position.
 fn found(reference: Str, variety: Str) -> Text {
@@ -51,11 +51,11 @@ fn expect_as_model(reference: [Text], variety: [Text]) {
   expect found(reference.join(" "), variety.join(" ")) == lines.join("; ")
 }
 
-test "it agrees with the model on lists with many repeats" (reference: Words, variety: Words) {
-  expect_as_model(
-    reference.map(word => samples.spell([word])),
-    variety.map(word => samples.spell([word])),
-  )
+test "it agrees with the model on lists with many repeats" (
+  reference: SmallList,
+  variety: SmallList,
+) {
+  expect_as_model(reference.words(), variety.words())
 }
 
 test "it agrees with the model on rearranged lists" (seed: u64) {

@@ -1,5 +1,5 @@
 import ./order
-import ./samples { Lists }
+import ./samples { SmallPanel }
 
 fn columns_of(described: panel.Panel) -> List<Int> {
   gathered = strands.gather(described.varieties)
@@ -29,13 +29,13 @@ test stacked {
   "x: A B\ny: X Y"                            => "A/X B/Y"
 }
 
-test "the columns start at 0 and none is empty" (lists: Lists) {
-  used = Set.of(columns_of(panel.parse(samples.file(lists)))).keys().sorted()
+test "the columns start at 0 and none is empty" (small: SmallPanel) {
+  used = Set.of(columns_of(panel.parse(small.file()))).keys().sorted()
   expect used == List.filled_by(used.size, column => column)
 }
 
-test "each variety's segments keep the order that was found" (lists: Lists) {
-  described = panel.parse(samples.file(lists))
+test "each variety's segments keep the order that was found" (small: SmallPanel) {
+  described = panel.parse(small.file())
   is_flipped = strands.flips(described.segment_names.size, described.varieties)
   found = order.find(strands.gather(described.varieties), is_flipped)
   assigned = columns_of(described)

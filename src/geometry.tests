@@ -1,7 +1,7 @@
 import ./collisions
 import ./panel
 import ./reader { Line }
-import ./samples { Lists }
+import ./samples { SmallPanel }
 
 // Every column is 40 wide, and every label 30.
 fn spread_out(text: Str) -> Geometry {
@@ -49,7 +49,7 @@ test "a tall gap gets longer bends, so that two at its edge still cross" {
 // The tightest fit is a sixth of a pixel, with 14 and 18 varieties and a rise of 97.
 test "two neighbors stay apart on a slope, whatever their thickness and its height" {
   counts = [1, 2, 13, 14, 15, 18, 22, 100, 900]
-  file = samples.with_copies([(each(counts), "A B"), (each(counts), "A B C")])
+  file = samples.with_copies([(each(counts), ["A", "B"]), (each(counts), ["A", "B", "C"])])
   level = plan.make(panel.parse(file))
   for rise in List.filled_by(200, at => at + 1) + [300, 700, 2000] {
     for sign in [1, -1] {
@@ -70,11 +70,9 @@ test "two neighbors stay apart on a slope, whatever their thickness and its heig
 }
 
 // The plan's origin is arbitrary, so what holds of a slope at one height has to hold at any.
-test "moving a plan up or down moves nothing sideways" (lists: Lists, shift: u8) {
-  level = plan.make(panel.parse(samples.with_copies(lists.map(words => {
-    ([1, 14, 15, 18][words.size % 4], samples.spell(words))
-  }))))
-
+test "moving a plan up or down moves nothing sideways" (small: SmallPanel, shift: u8) {
+  groups = small.lists().map(words => ([1, 14, 15, 18][words.size % 4], words))
+  level = plan.make(panel.parse(samples.with_copies(groups)))
   var moved = copy level
   for edit levels in moved.heights.levels {
     for edit y in levels { y += Int(shift) - 128 }

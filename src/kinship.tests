@@ -1,5 +1,5 @@
 import random
-import ./samples { Lists }
+import ./samples { SmallPanel }
 
 fn top_to_bottom(gathered: [Strand]) -> List<Int> {
   Arrangement { upper, lower } = arrange(gathered)
@@ -54,12 +54,16 @@ test "strands that share only a loss are neighbors, wherever it is" (place: Plac
 }
 
 // The cap is turned at the end, so that it's the same from either end.
-test "a change at an end counts as it would with a segment beyond it" (lists: Lists, copies: u8) {
+test "a change at an end counts as it would with a segment beyond it" (
+  small: SmallPanel,
+  copies: u8,
+) {
+  lists = small.lists()
   file = samples.file(lists + lists.first_items(copies % 4))
   expect arranged(file) == arranged(file.replace(":", ": cap").replace("\n", " cap-\n"))
 }
 
-test "every strand gets one place" (lists: Lists) {
-  gathered = strands.gather(panel.parse(samples.file(lists)).varieties)
+test "every strand gets one place" (small: SmallPanel) {
+  gathered = strands.gather(panel.parse(small.file()).varieties)
   expect top_to_bottom(gathered).sorted() == List.filled_by(gathered.size, index => index)
 }

@@ -2,7 +2,7 @@
 import random
 import server/scenarios { CommandResult, check_all_or_nothing, read_file, run_command, write_file }
 import ./reader
-import ./samples { Lists }
+import ./samples { SmallPanel }
 import ./tables { table_of }
 
 const sample = "# Two varieties\nCol-0: A B+ C D\nLer-0: A, C-, B-, D, D\n"
@@ -395,7 +395,7 @@ fn filtered(lines: [Str], filter: Filter, edit rng: random.Rng) -> Text {
 }
 
 test "however its lines arrive, a panel is never replaced, but an earlier map or report is" (
-  lists: Lists,
+  small: SmallPanel,
   filter: Filter,
   is_from_windows: Bool,
   is_piped: Bool,
@@ -403,7 +403,7 @@ test "however its lines arrive, a panel is never replaced, but an earlier map or
   seed: u64,
 ) with scenarios {
   var rng = random.new(seed)
-  plain = samples.file(lists)
+  plain = small.file()
   file = if is_from_windows { "\u{feff}{plain.replace("\n", "\r\n")}" } else { plain }
   extract = filtered(plain.lines(), filter, edit rng)
   (source, input) = if is_piped { ("", extract[..]) } else { ("extract", "") }

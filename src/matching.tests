@@ -1,6 +1,7 @@
 import random
 import ./model
 import ./panel
+import ./samples { list_of }
 
 fn matched(reference: [Text], variety: [Text]) -> List<(Int, Int)> {
   // A list in a file can't be empty, so each begins with a pass that's then dropped.
@@ -10,7 +11,7 @@ fn matched(reference: [Text], variety: [Text]) -> List<(Int, Int)> {
 }
 
 fn pairs(reference: Str, variety: Str) -> Text {
-  found = matched(reference.words().map(word => "{word}"), variety.words().map(word => "{word}"))
+  found = matched(list_of(reference), list_of(variety))
   found.map(((i, j)) => "{i}={j}").join(" ")
 }
 

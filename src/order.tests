@@ -1,5 +1,5 @@
 import random
-import ./samples { Letter, Lists, Word, Words }
+import ./samples { Letter, SmallList, SmallPanel, list_of, segments_of, without_repeats }
 
 fn ordered(text: Str) -> Text {
   described = panel.parse(text)
@@ -21,7 +21,8 @@ test ordered {
 
 test "in a circle, the pair that the fewest varieties agree on gives way" {
   counts = each([1, 2, 3], [3, 1, 2], [2, 3, 1])
-  file = samples.with_copies([(counts[0], "A B"), (counts[1], "B C"), (counts[2], "C A")])
+  file =
+    samples.with_copies([(counts[0], ["A", "B"]), (counts[1], ["B", "C"]), (counts[2], ["C", "A"])])
   expect ordered(file) == ["B C A", "C A B", "A B C"][counts.find(1) else panic("one is weakest")]
 }
 
@@ -32,11 +33,11 @@ test "a tie on a pair goes to a variety that has the two as neighbors" {
 
 test "a majority wins even if each of its varieties has a segment of its own" {
   found = ordered("p: B Y A\nq: B Y A\nx: A X1 B\ny: A X2 B\nz: A X3 B")
-  expect follows(found, each("A X1 B", "A X2 B", "A X3 B"))
+  expect follows(found, list_of(each("A X1 B", "A X2 B", "A X3 B")))
 }
 
 test "a rare segment inside an inversion stays between its neighbors" {
-  expect follows(ordered("x: A B C D E\ny: A B C D E\nz: A D- X- B- E"), "A B X D E")
+  expect follows(ordered("x: A B C D E\ny: A B C D E\nz: A D- X- B- E"), list_of("A B X D E"))
 }
 
 test "a moved stretch keeps its own segments together" {
@@ -44,49 +45,39 @@ test "a moved stretch keeps its own segments together" {
   expect found == "A B X1 X2 X3 C D E F"
 }
 
-// Whether the words of `list` come in `order` in the same sequence.
-fn follows(order: Str, list: Str) -> Bool {
-  wanted = list.words().list()
-  order.words().filter(word => wanted.has(word)) == wanted
+// Whether the segments come in `order` in the same sequence.
+fn follows(order: Str, segments: [Text]) -> Bool {
+  list_of(order).filter(segment => segments.has(segment)) == segments
 }
 
-fn forward(letters: [Letter]) -> Words {
-  letters.map(letter => Word { letter, is_backward: false })
+test "every segment gets one place" (small: SmallPanel) {
+  text = small.file()
+  expect list_of(ordered(text)).sorted() == panel.parse(text).segment_names.sorted()
 }
 
-fn distinct_letters(words: [Word]) -> List<Letter> { Set.of(words.map(word => word.letter)).keys() }
-
-test "every segment gets one place" (lists: Lists) {
-  text = samples.file(lists)
-  expect ordered(text).words().map(word => "{word}").sorted()
-    == panel.parse(text).segment_names.sorted()
-}
-
-test "if all the varieties can follow one order, they all do" (lists: Lists, seed: u8) {
-  var hidden = copy Letter.all[..], rng = random.new(seed)
+test "if all the varieties can follow one order, they all do" (small: SmallPanel, seed: u8) {
+  var hidden = Letter.all.map(letter => "{letter.name}"), rng = random.new(seed)
   rng.shuffle(edit hidden)
-  agreeing =
-    lists.map(words => forward(hidden.filter(letter => distinct_letters(words).has(letter))))
+  agreeing = small.lists().map(words => hidden.filter(segment => segments_of(words).has(segment)))
   found = ordered(samples.file(agreeing))
-  for words in agreeing { expect follows(found, samples.spell(words)) }
+  for words in agreeing { expect follows(found, words) }
 }
 
-test "a list that more than half of the varieties have is followed" (lists: Lists, common: Words) {
-  majority = forward(distinct_letters(common))
-  others = lists.map(words => forward(words.map(word => word.letter)))
+test "a list that more than half of the varieties have is followed" (
+  small: SmallPanel,
+  common: SmallList,
+) {
+  majority = without_repeats(segments_of(common.words()))
+  others = small.lists().map(words => segments_of(words))
   found = ordered(samples.file(others + List.filled(others.size + 1, majority)))
-  expect follows(found, samples.spell(majority))
+  expect follows(found, majority)
 }
 
-test "that holds whichever way the segments are read" (lists: Lists, common: Words) {
-  majority = without_repeats(common)
-  others = lists.map(words => without_repeats(words))
+test "that holds whichever way the segments are read" (small: SmallPanel, common: SmallList) {
+  majority = without_repeats(common.words())
+  others = small.lists().map(words => without_repeats(words))
   found = ordered(samples.file(others + List.filled(others.size + 1, majority)))
-  expect follows(found, samples.spell(majority).replace("-", ""))
-}
-
-fn without_repeats(words: [Word]) -> Words {
-  words.group_by(word => word.letter).values().map(group => group[0])
+  expect follows(found, segments_of(majority))
 }
 
 test "a link is adopted exactly when it makes no cycle" (pairs: List<(Letter, Letter)>) {

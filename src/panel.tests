@@ -1,5 +1,5 @@
 import random
-import ./samples { Letter, Lists }
+import ./samples { Letter, SmallPanel, segment_of }
 
 // Parses the text, and writes it out again in a standard form.
 fn tidied(text: [u8]) -> Text {
@@ -68,8 +68,8 @@ test "the line number counts every kind of line" (before: List<Filler>, after: L
   }
 }
 
-test "every list is read as it was written" (lists: Lists) {
-  expect tidied(samples.file(lists)) == samples.file(lists).trim().replace("\n", "; ")
+test "every list is read as it was written" (small: SmallPanel) {
+  expect tidied(small.file()) == small.file().trim().replace("\n", "; ")
 }
 
 // The ways that a laboratory writes its lines.
@@ -81,18 +81,19 @@ table Layout       | colon: Str | prefix: Str | separator: Str | ending: Str {
   tabbed           | ":\t"      | "chr1:"     | ","            | ""
 }
 
-fn Layout.lines(self, lists: Lists) -> List<Text> {
+fn Layout.lines(self, lists: [List<Text>]) -> List<Text> {
   List.filled_by(lists.size, at => {
-    words = lists[at].map(word => "{@prefix}{samples.spell([word])}")
+    words = lists[at].map(word => "{@prefix}{word}")
     "v{at}{@colon}{words.join(@separator)}{@ending}"
   })
 }
 
-test "every layout is read as it was written" (lists: Lists, layout: Layout) {
-  expect tidied(layout.lines(lists).join("\n")).replace("chr1:", "") == tidied(samples.file(lists))
+test "every layout is read as it was written" (small: SmallPanel, layout: Layout) {
+  expect tidied(layout.lines(small.lists()).join("\n")).replace("chr1:", "") == tidied(small.file())
 }
 
-test "a line that has lost its name's colon is refused" (lists: Lists, layout: Layout) {
+test "a line that has lost its name's colon is refused" (small: SmallPanel, layout: Layout) {
+  lists = small.lists()
   for at, words in lists {
     // A line such as `b chr1:1-5` can't be told from a variety called `b chr1`.
     if layout.prefix != "" and words.size == 1 { continue }
@@ -102,8 +103,8 @@ test "a line that has lost its name's colon is refused" (lists: Lists, layout: L
   }
 }
 
-test "two lines that have run together are refused" (lists: Lists, layout: Layout) {
-  written = layout.lines(lists)
+test "two lines that have run together are refused" (small: SmallPanel, layout: Layout) {
+  written = layout.lines(small.lists())
   for at in 1..written.size {
     joined = written[at - 1].trim_suffix(layout.ending) + written[at]  // A comment would hide it.
     slipped = written[..at - 1] + [joined] + written[at + 1..]
@@ -126,9 +127,9 @@ test "the comment at the top of a joined file isn't a variety" {
 const invisibles = "\u{ad}\u{200b}\u{200c}\u{200d}\u{2060}\u{3164}\u{fe0f}\u{feff}\u{e0041}"
 
 test "a file is read as it looks, or else refused at the line with the invisible character" (
-  lists: Lists,
+  small: SmallPanel,
 ) {
-  file = "# batch: one\n{samples.file(lists.first_items(2))}"
+  file = "# batch: one\n{samples.file(small.lists().first_items(2))}"
   for at in 0..=file.size {
     for invisible in invisibles.chars {
       read_back = tidied("{file[..at]}{invisible}{file[at..]}") catch e {
@@ -141,9 +142,9 @@ test "a file is read as it looks, or else refused at the line with the invisible
   }
 }
 
-test "files that are joined are read as they are apart" (lists: Lists, has_comment: Bool) {
+test "files that are joined are read as they are apart" (small: SmallPanel, has_comment: Bool) {
   start = "\u{feff}{if has_comment { "# batch: one\n" } else { "" }}"
-  files = samples.file(lists).lines().map(line => "{start}{line}\r\n")
+  files = small.file().lines().map(line => "{start}{line}\r\n")
   expect tidied(files.join("")) == files.map(file => tidied(file)).join("; ")
 }
 
@@ -157,9 +158,11 @@ test "a comment can follow a comma or the name's colon" {
   expect parse("x:#not sequenced yet") fails :bad_line(1, :no_segments("x"))
 }
 
-test "a # begins a comment wherever a segment's name could begin, and nowhere else" (lists: Lists) {
+test "a # begins a comment wherever a segment's name could begin, and nowhere else" (
+  small: SmallPanel,
+) {
   for separator in [" ", "\t", "\u{a0}", ",", ", ", " ,"] {
-    names = lists[0].map(word => "{word.letter.name}:#1")
+    names = small.lists()[0].map(word => "{segment_of(word)}:#1")
     line = "x,#2: {names.join(separator)}"
     expect tidied("{line}{separator}#3 y: -B") == "x,#2: {names.join(" ")}"
     expect parse("x:{separator}#3 A") fails :bad_line(1, :no_segments("x"))
@@ -186,24 +189,25 @@ test "no dash at either end of a name makes a new segment, but one inside it is 
 }
 
 test "how names are stored changes no list, and each is kept as it's first written" (
-  lists: Lists,
+  small: SmallPanel,
   seed: u64,
 ) {
   var rng = random.new(seed), names = samples.spellings
   rng.shuffle(edit names)
 
   var file = "", first_written = Map<Letter, Text>()
-  for index, words in lists {
+  for index, words in small.lists() {
     file.add("\nv{index}:")
     for word in words {
-      forms = names[Int(word.letter)]
+      letter = Letter.from_name(segment_of(word)) else panic("a small panel's segments are letters")
+      forms = names[Int(letter)]
       form = forms[rng.below(forms.size)]
-      if not first_written.has(word.letter) { first_written[word.letter] = form }
-      file.add(" {form}{if word.is_backward { "-" } else { "" }}")
+      if not first_written.has(letter) { first_written[letter] = form }
+      file.add(" {word.replace(letter.name, form)}")
     }
   }
 
-  varieties = parse(samples.file(lists)).varieties
+  varieties = parse(small.file()).varieties
   expect parse(file) == Panel { segment_names: first_written.values(), varieties }
 }
 

@@ -2,43 +2,42 @@
 import random
 import ./collisions { covered_tips, overlaps, pinches }
 import ./reader { Line, Pane, after, attribute, between, follow, lines, number, panes }
-import ./samples { Lists }
+import ./samples { SmallPanel, list_of, segment_of }
 
 fn svg_of(text: Str, short: Kept? = none) -> Text { draw(panel.parse(text), "Title", short).xml() }
 
-test "following a variety's strand gives back its list" (lists: Lists) {
-  svg = svg_of(samples.file(lists))
-  for index, words in lists {
+test "following a variety's strand gives back its list" (small: SmallPanel) {
+  svg = svg_of(small.file())
+  for index, words in small.lists() {
     own = lines(svg).filter(line => line.names.has("v{index}"))
     expect own.size == 1
-    expect follow(own[0], panes(svg)) == samples.spell(words)
+    expect follow(own[0], panes(svg)) == words.join(" ")
   }
 }
 
 test "there's one strand for each list, and it's thick only if it's shared" (
-  lists: Lists,
+  small: SmallPanel,
   copies: u8,
 ) {
-  doubled = (lists + lists.first_items(copies % 4))
+  lists = small.lists()
+  doubled = lists + lists.first_items(copies % 4)
   drawn = lines(svg_of(samples.file(doubled)))
-  expect drawn.size == Set.of(lists.map(words => samples.spell(words))).size
+  expect drawn.size == Set.of(lists).size
   for line in drawn { expect (line.width > 8) == (line.names.size > 1) }
 }
 
-test "a box is flipped exactly when most passes run backward" (lists: Lists) {
-  for box in panes(svg_of(samples.file(lists))) {
-    passes = lists.flat_map(words => words.filter(word => word.letter.name == box.name))
-    expect box.points_left == (2 * passes.count(word => word.is_backward) > passes.size)
+test "a box is flipped exactly when most passes run backward" (small: SmallPanel) {
+  for box in panes(svg_of(small.file())) {
+    passes = small.lists().flat_map(words => words.filter(word => segment_of(word) == box.name))
+    expect box.points_left == (2 * passes.count(word => word.ends_with("-")) > passes.size)
   }
 }
-
-fn segment_of(word: Str) -> Str { word.trim_suffix("-") }
 
 // The strand of the first list, which has one more variety than all of its rivals together. The
 // lists are in any order in the file.
 fn majority_line(list: [Text], rivals: [List<Text>], edit rng: random.Rng) -> (Line, List<Pane>) {
-  var groups = rivals.map(words => (rng.between(1, 5), words.join(" ")))
-  groups.push((groups.sum(group => group.0) + 1, list.join(" ")))
+  var groups = rivals.map(words => (rng.between(1, 5), words))
+  groups.push((groups.sum(group => group.0) + 1, list))
   rng.shuffle(edit groups)
   svg = svg_of(samples.with_copies(groups))
   (lines(svg).max_by(line => line.names.size) else panic("a map has a strand"), panes(svg))
@@ -48,8 +47,7 @@ test "if no variety has a repeat, the majority's strand runs straight through" (
   var rng = random.new(seed)
   list = samples.any_list(edit rng)
   rivals = List.filled_by(rng.between(1, 8), _ => {
-    words = samples.rival(list, edit rng)
-    words.group_by(word => "{segment_of(word)}").values().map(same => copy same[0])
+    samples.without_repeats(samples.rival(list, edit rng))
   })
 
   (line, boxes) = majority_line(list, rivals, edit rng)
@@ -73,15 +71,13 @@ test "one variety's repeats can keep a segment from flipping, so that the majori
 }
 
 test "if one order suits all the varieties, no strand turns around" (seed: u64) {
-  var rng = random.new(seed), groups = List<(Int, Text)>()
+  var rng = random.new(seed), groups = List<(Int, List<Text>)>()
   hidden = samples.any_list(edit rng)
   for _ in 0..rng.between(2, 20) {
     // A list from the other end is outnumbered, so that it decides no flip.
     (words, count) = (samples.thinned(hidden, edit rng), rng.between(1, 4))
-    groups.push((count, words.join(" ")))
-    if rng.below(4) == 0 {
-      groups.push((count - 1, samples.from_other_end(words).join(" ")))
-    }
+    groups.push((count, words))
+    if rng.below(4) == 0 { groups.push((count - 1, samples.from_other_end(words))) }
   }
 
   rng.shuffle(edit groups)
@@ -102,12 +98,12 @@ test "strands that have lost the same end lie side by side" {
   expect names.contains("p q") or names.contains("q p")
 }
 
-test "no strand runs along another, or along itself" (lists: Lists) {
-  expect overlaps(lines(svg_of(samples.file(lists)))) == []
+test "no strand runs along another, or along itself" (small: SmallPanel) {
+  expect overlaps(lines(svg_of(small.file()))) == []
 }
 
-test "nothing covers a strand's dot, arrowhead or names" (lists: Lists) {
-  svg = svg_of(samples.file(lists))
+test "nothing covers a strand's dot, arrowhead or names" (small: SmallPanel) {
+  svg = svg_of(small.file())
   expect covered_tips(lines(svg), panes(svg)) == []
 }
 
@@ -115,8 +111,8 @@ fn tooltips(svg: Str) -> List<Text> {
   svg.split_text("<title>")[1..].map(rest => "{rest.cut('<').0}")
 }
 
-test "pointing at a strand shows its names and its list" (lists: Lists) {
-  svg = svg_of(samples.file(lists))
+test "pointing at a strand shows its names and its list" (small: SmallPanel) {
+  svg = svg_of(small.file())
   expect tooltips(svg)
     == lines(svg).map(line => "{line.names.join(", ")}: {follow(line, panes(svg))}")
 }
@@ -158,8 +154,8 @@ test "every strand can be followed through a crowded panel of related varieties"
   expect_readable(samples.family(seed))
 }
 
-test "curves only touch if they cross" (lists: Lists) {
-  expect pinches(lines(svg_of(samples.file(lists)))) == []
+test "curves only touch if they cross" (small: SmallPanel) {
+  expect pinches(lines(svg_of(small.file()))) == []
 }
 
 test "a wide turnaround doesn't cut the corner of a tight one inside it" {
@@ -171,13 +167,24 @@ test "deeply nested turnarounds only touch if they cross" (seed: u64) {
 }
 
 test "a thin strand stays clear of a very thick one that bends beside it" {
-  file =
-    samples.with_copies([(500, "A B C D"), (500, "A B C- D E"), (500, "C- E-"), (1, "A B C D E")])
+  file = samples.with_copies([
+    (500, list_of("A B C D")),
+    (500, list_of("A B C- D E")),
+    (500, list_of("C- E-")),
+    (1, list_of("A B C D E")),
+  ])
+
   expect pinches(lines(svg_of(file))) == []
 }
 
 test "two thick strands stay apart as they climb over a stack of boxes" {
-  file = samples.with_copies([(14, "A C D"), (18, "A C E"), (2, "A B B C D"), (15, "A Y C E")])
+  file = samples.with_copies([
+    (14, list_of("A C D")),
+    (18, list_of("A C E")),
+    (2, list_of("A B B C D")),
+    (15, list_of("A Y C E")),
+  ])
+
   expect pinches(lines(svg_of(file))) == []
 }
 
@@ -189,8 +196,8 @@ fn translation(tag: Str) -> List<Int> {
   between(tag, "translate(", ")").words().map(word => number(word))
 }
 
-test "everything is on the page" (lists: Lists) {
-  svg = svg_of(samples.file(lists))
+test "everything is on the page" (small: SmallPanel) {
+  svg = svg_of(small.file())
   (before_map, map) = (svg.cut_text("<g class=\"map\"").0, after(svg, "<g class=\"map\""))
   section = translation(before_map.split_text("<g ").last() else panic("the map is in a section"))
   shift = [section[0] + translation(map)[0], section[1] + translation(map)[1]]
@@ -242,9 +249,9 @@ fn without_tooltips(svg: Str) -> Text {
 }
 
 test "shortening draws the map that the short names would, with the full names in its tooltips" (
-  lists: Lists,
+  small: SmallPanel,
 ) {
-  (file, renamed) = samples.with_long_names(lists)
+  (file, renamed) = samples.with_long_names(small.lists())
   svg = svg_of(file, short: 2)
   expect without_tooltips(svg) == without_tooltips(svg_of(renamed))
   expect tooltips(svg) == tooltips(svg_of(file))

@@ -1,4 +1,4 @@
-import ./samples { Lists }
+import ./samples { SmallPanel }
 
 test strand_width {
   1   => 8
@@ -45,9 +45,9 @@ test "strands that share a deletion go round it on the same side" {
 }
 
 test "each run has a lane of its own, inside its segment's box and clear of the others" (
-  lists: Lists,
+  small: SmallPanel,
 ) {
-  made = planned(samples.file(lists))
+  made = planned(small.file())
   for column in 0..made.column_count {
     var used = List<lanes.Extent>()
     for index, track in made.tracks {
@@ -70,8 +70,8 @@ test "each run has a lane of its own, inside its segment's box and clear of the 
   }
 }
 
-test "stacked boxes don't touch" (lists: Lists) {
-  made = planned(samples.file(lists))
+test "stacked boxes don't touch" (small: SmallPanel) {
+  made = planned(small.file())
   for a, box in made.heights.boxes {
     for b, other in made.heights.boxes[..a] {
       expect made.columns[a] != made.columns[b] or are_apart(box, other)

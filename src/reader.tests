@@ -259,7 +259,7 @@ fn Area.is_beyond(self, other: Area, is_left: Bool) -> Bool {
   0 <= gap <= 10 and (@top + @bottom - other.top - other.bottom).abs() <= 4
 }
 
-// Lists every box that the line touches, and expects that it goes right through each. It has
+// SmallPanel every box that the line touches, and expects that it goes right through each. It has
 // one arrow there, or three if it travels left.
 pub fn follow(line: Line, boxes: [Pane]) -> Text {
   var words = List<Text>()

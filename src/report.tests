@@ -1,6 +1,6 @@
 import random
 import ./model
-import ./samples
+import ./samples { SmallPanel }
 import ./tables { table_of }
 
 fn reference(text: Str, name: Str?) -> Text {
@@ -143,13 +143,11 @@ test "it agrees with the model on a family" (seed: u64) {
   }
 
   rng.shuffle(edit lists)
-  file = List.filled_by(lists.size, at => "v{at}: {lists[at].join(" ")}\n").join("")
-  expect report_on(file) == model.report(lists)
+  expect report_on(samples.file(lists)) == model.report(lists)
 }
 
-test "it agrees with the model on unrelated lists" (lists: samples.Lists) {
-  expect report_on(samples.file(lists))
-    == model.report(lists.map(words => words.map(word => samples.spell([word]))))
+test "it agrees with the model on unrelated lists" (small: SmallPanel) {
+  expect report_on(small.file()) == model.report(small.lists())
 }
 
 test "changes to segments that end alike keep their own rows, and can be told apart" {
@@ -166,7 +164,7 @@ test "changes to segments that end alike keep their own rows, and can be told ap
   expect report_on(file, short: 3) == table_of(rows)
 }
 
-test "shortening changes nothing in a report but the segments' names" (lists: samples.Lists) {
-  (file, renamed) = samples.with_long_names(lists)
+test "shortening changes nothing in a report but the segments' names" (small: SmallPanel) {
+  (file, renamed) = samples.with_long_names(small.lists())
   expect report_on(file, short: 2) == report_on(renamed)
 }

@@ -1,27 +1,37 @@
 // Generated panels for the tests. They use few segments, so that the varieties overlap a lot.
+//
+// A variety's list is a List<Text> of words, such as ["A", "B-"].
 import random
 
+// A test takes a SmallPanel or a SmallList as a parameter, to have Stet generate and shrink it, and
+// then asks it for its words. Don't wrap them in records: Stet then generates only shorter lists.
 pub type Letter = a | b | c | d | e | f
-pub data Word { letter: Letter, is_backward: Bool }
-pub type Words = List<Word> where 1 <= it.size <= 10
-pub type Lists = List<Words> where 1 <= it.size <= 7
+type Choice { letter: Letter, is_backward: Bool }
+pub type SmallList = List<Choice> where 1 <= it.size <= 10
+pub type SmallPanel = List<SmallList> where 1 <= it.size <= 7
 
-pub fn spell(words: [Word]) -> Text {
-  words.map(word => "{word.letter.name}{if word.is_backward { "-" } else { "" }}").join(" ")
+pub fn SmallList.words(self) -> List<Text> {
+  @map(choice => "{choice.letter.name}{if choice.is_backward { "-" } else { "" }}")
 }
 
+pub fn SmallPanel.lists(self) -> List<List<Text>> { @map(list => list.words()) }
+pub fn SmallPanel.file(self) -> Text { file(@lists()) }
+
+// The list that's written as in "A B-".
+pub fn list_of(text: Str) -> List<Text> { text.words().map(word => "{word}") }
+
 // The varieties are called v0, v1 and so on.
-pub fn file(lists: [Words]) -> Text {
+pub fn file(lists: [List<Text>]) -> Text {
   var text = ""
-  for index, words in lists { text.add("v{index}: {spell(words)}\n") }
+  for index, words in lists { text.add("v{index}: {words.join(" ")}\n") }
   text
 }
 
-// The file with long names for its segments, and the same file with the names that `--short 2`
-// should show. Segments e and f end alike.
-pub fn with_long_names(lists: [Words]) -> (Text, Text) {
-  letters = Set.of(lists.flat_map(words => words.map(word => word.letter)))
-  is_clash = letters.has(:e) and letters.has(:f)
+// A small panel's file with long names for its segments, and the same file with the names that
+// `--short 2` should show. Segments e and f end alike.
+pub fn with_long_names(lists: [List<Text>]) -> (Text, Text) {
+  used = lists.flat_map(words => segments_of(words))
+  is_clash = used.has("e") and used.has("f")
   names = [
     ("a", "Traes1A09", "…09"),
     ("b", "Traes1B01", "…01"),
@@ -54,22 +64,17 @@ pub const spellings: List<List<Text>> = [
 ]
 
 // The file for a panel in which each list is shared by this many varieties.
-pub fn with_copies(groups: [(Int, Text)]) -> Text {
-  var text = ""
-  for index, (count, list) in groups {
-    for number in 0..count { text.add("v{index}.{number}: {list}\n") }
-  }
-
-  text
+pub fn with_copies(groups: [(Int, List<Text>)]) -> Text {
+  file(groups.flat_map(((count, words)) => List.filled(count, words)))
 }
 
 // The file for a few lists that go back and forth through two segments, which nests their
 // turnarounds deeply. Most are on thin strands.
 pub fn tangle(seed: u64) -> Text {
-  var rng = random.new(seed), groups = List<(Int, Text)>()
+  var rng = random.new(seed), groups = List<(Int, List<Text>)>()
   for _ in 0..rng.between(2, 6) {
-    words = List.filled_by(rng.between(1, 8), _ => ["A", "A-", "B", "B-"][rng.below(4)])
-    groups.push(([1, 1, 1, 1, 2, 20][rng.below(6)], words.join(" ")))
+    words = List.filled_by(rng.between(1, 8), _ => "{["A", "A-", "B", "B-"][rng.below(4)]}")
+    groups.push(([1, 1, 1, 1, 2, 20][rng.below(6)], words))
   }
 
   with_copies(groups)
@@ -82,8 +87,7 @@ type Mutation = deletion | inversion | repeat | substitution | late_start | earl
 pub fn family(seed: u64) -> Text {
   var rng = random.new(seed)
   count = rng.between(20, 80)
-  lists = relatives(count, edit rng)
-  List.filled_by(lists.size, index => "v{index}: {lists[index]}\n").join("")
+  file(relatives(count, edit rng))
 }
 
 // The file for a few related lists, of which some are rare and some have hundreds of varieties.
@@ -94,7 +98,7 @@ pub fn lopsided_family(seed: u64) -> Text {
 }
 
 // Up to `count` lists. Each is a copy of an earlier one, with a few small changes or none.
-fn relatives(count: Int, edit rng: random.Rng) -> List<Text> {
+fn relatives(count: Int, edit rng: random.Rng) -> List<List<Text>> {
   var lists: List<List<Text>> = [List.filled_by(12, number => "s{number}")]
   for _ in 1..count {
     var child = copy lists[rng.below(lists.size)]
@@ -105,7 +109,7 @@ fn relatives(count: Int, edit rng: random.Rng) -> List<Text> {
     if not child.is_empty() { lists.push(child) }
   }
 
-  lists.map(words => words.join(" "))
+  lists
 }
 
 fn mutated(words: [Text], edit rng: random.Rng) -> List<Text> {
@@ -174,6 +178,16 @@ pub fn rival(words: [Text], edit rng: random.Rng) -> List<Text> {
   }
 
   list
+}
+
+pub fn segment_of(word: Str) -> Str { word.trim_suffix("-") }
+
+// The list with every segment read forward.
+pub fn segments_of(words: [Text]) -> List<Text> { words.map(word => "{segment_of(word)}") }
+
+// The list with only its first pass through each segment.
+pub fn without_repeats(words: [Text]) -> List<Text> {
+  words.group_by(word => "{segment_of(word)}").values().map(same => copy same[0])
 }
 
 // The same list, read from its other end.
