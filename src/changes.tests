@@ -1,7 +1,7 @@
 import random
 import ./model
 import ./panel
-import ./samples { SmallList }
+import ./samples { SmallList, after_changes_of_any_size, segment_of }
 
 // Each change as in "1 inversion: B C > C- B-", by position.
 fn found(reference: Str, variety: Str) -> Text {
@@ -61,15 +61,20 @@ test "it agrees with the model on lists with many repeats" (
 test "it agrees with the model on rearranged lists" (seed: u64) {
   var rng = random.new(seed)
   ancestor = samples.any_list(edit rng)
-  reference = if rng.below(2) == 0 { ancestor } else { samples.rearranged(ancestor, edit rng) }
-  expect_as_model(reference, samples.rearranged(reference, edit rng))
+  reference = if rng.below(2) == 0 {
+    ancestor
+  } else {
+    after_changes_of_any_size(ancestor, edit rng)
+  }
+
+  expect_as_model(reference, after_changes_of_any_size(reference, edit rng))
 }
 
 // No pass matches until the variety is turned, so the whole of each list is one gap.
 test "it agrees with the model on a gap that's full of inversions" (seed: u64) {
   var rng = random.new(seed)
   reference = List.filled_by(rng.between(1, 30), at => "s{at + rng.below(3)}")
-  variety = samples.rearranged(reference, edit rng).map(word => "{word.trim_suffix("-")}-")
+  variety = after_changes_of_any_size(reference, edit rng).map(word => "{segment_of(word)}-")
   expect_as_model(reference, variety)
 }
 

@@ -44,7 +44,7 @@ test "strands that share only a loss are neighbors, wherever it is" (place: Plac
       :end => words + kept
     }
 
-    if rng.below(4) == 0 { words = samples.from_other_end(words) }
+    if rng.below(4) == 0 { words = samples.turned(words) }
     "{name}{index}: {words.join(" ")}"
   })
 

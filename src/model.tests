@@ -56,14 +56,14 @@ fn explain(gap: Gap, reference: [Text], variety: [Text]) -> List<Change> {
     return one_change(gap, reference, variety)
   }
 
-  pieces = split(Gap { ..gap, to: samples.from_other_end(gap.to) })
+  pieces = split(Gap { ..gap, to: samples.turned(gap.to) })
   (first, last) = (pieces[0], pieces[pieces.size - 1])
   position = first.position + first.from.size
   from = reference[position..last.position]
-  [Change { position, kind: "inversion", from, to: samples.from_other_end(from) }]
+  [Change { position, kind: "inversion", from, to: samples.turned(from) }]
     + pieces[1..pieces.size - 1].flat_map(inner => one_change(inner, reference, variety))
-    + explain(Gap { ..first, to: samples.from_other_end(last.to) }, reference, variety)
-    + explain(Gap { ..last, to: samples.from_other_end(first.to) }, reference, variety)
+    + explain(Gap { ..first, to: samples.turned(last.to) }, reference, variety)
+    + explain(Gap { ..last, to: samples.turned(first.to) }, reference, variety)
 }
 
 fn one_change(gap: Gap, reference: [Text], variety: [Text]) -> List<Change> {

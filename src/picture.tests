@@ -47,7 +47,7 @@ test "if no variety has a repeat, the majority's strand runs straight through" (
   var rng = random.new(seed)
   list = samples.any_list(edit rng)
   rivals = List.filled_by(rng.between(1, 8), _ => {
-    samples.without_repeats(samples.rival(list, edit rng))
+    samples.without_repeats(samples.any_conflicting_list(list, edit rng))
   })
 
   (line, boxes) = majority_line(list, rivals, edit rng)
@@ -57,7 +57,7 @@ test "if no variety has a repeat, the majority's strand runs straight through" (
 test "other varieties' repeats only send it left by flipping a segment against it" (seed: u64) {
   var rng = random.new(seed)
   list = samples.any_list(edit rng)
-  rivals = List.filled_by(rng.between(1, 8), _ => samples.rival(list, edit rng))
+  rivals = List.filled_by(rng.between(1, 8), _ => samples.any_conflicting_list(list, edit rng))
   (line, boxes) = majority_line(list, rivals, edit rng)
   is_outvoted = boxes.any(box => list.has(if box.points_left { box.name } else { "{box.name}-" }))
   expect follow(line, boxes) == list.join(" ") and line.never_goes_left() == not is_outvoted
@@ -77,7 +77,7 @@ test "if one order suits all the varieties, no strand turns around" (seed: u64) 
     // A list from the other end is outnumbered, so that it decides no flip.
     (words, count) = (samples.thinned(hidden, edit rng), rng.between(1, 4))
     groups.push((count, words))
-    if rng.below(4) == 0 { groups.push((count - 1, samples.from_other_end(words))) }
+    if rng.below(4) == 0 { groups.push((count - 1, samples.turned(words))) }
   }
 
   rng.shuffle(edit groups)

@@ -139,7 +139,9 @@ test "it agrees with the model on a family" (seed: u64) {
   var lists: List<List<Text>> = [samples.any_list(edit rng)]
   for _ in 0..rng.below(10) {
     parent = copy lists[rng.below(lists.size)]
-    lists.push(if rng.below(3) == 0 { parent } else { samples.rearranged(parent, edit rng) })
+    lists.push(
+      if rng.below(3) == 0 { parent } else { samples.after_changes_of_any_size(parent, edit rng) }
+    )
   }
 
   rng.shuffle(edit lists)

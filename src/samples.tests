@@ -80,7 +80,7 @@ pub fn tangle(seed: u64) -> Text {
   with_copies(groups)
 }
 
-type Mutation = deletion | inversion | repeat | substitution | late_start | early_end
+type SmallChange = deletion | inversion | repeat | substitution | late_start | early_end
 
 // The file for a crowded panel of related varieties. That makes a tall map with short bends, which
 // unrelated lists don't.
@@ -103,7 +103,7 @@ fn relatives(count: Int, edit rng: random.Rng) -> List<List<Text>> {
   for _ in 1..count {
     var child = copy lists[rng.below(lists.size)]
     for _ in 0..rng.below(3) {
-      if not child.is_empty() { child = mutated(child, edit rng) }
+      if not child.is_empty() { child = after_one_small_change(child, edit rng) }
     }
 
     if not child.is_empty() { lists.push(child) }
@@ -112,13 +112,14 @@ fn relatives(count: Int, edit rng: random.Rng) -> List<List<Text>> {
   lists
 }
 
-fn mutated(words: [Text], edit rng: random.Rng) -> List<Text> {
+// The list after one change, at one or two of its words. It may be left empty.
+fn after_one_small_change(words: [Text], edit rng: random.Rng) -> List<Text> {
   start = rng.below(words.size)
   end = min(start + rng.between(1, 2), words.size)
   (before, stretch, after) = (words[..start], words[start..end], words[end..])
-  match Mutation.all[rng.below(Mutation.all.size)] {
+  match SmallChange.all[rng.below(SmallChange.all.size)] {
     :deletion => before + after
-    :inversion => before + from_other_end(stretch) + after
+    :inversion => before + turned(stretch) + after
     :repeat => before + stretch + stretch + after
     :substitution => before + stretch.map(word => "x{word}") + after
     :late_start => stretch + after
@@ -126,18 +127,18 @@ fn mutated(words: [Text], edit rng: random.Rng) -> List<Text> {
   }
 }
 
-// A list after up to six changes, each to a stretch of any length. They may overlap or touch.
-pub fn rearranged(words: [Text], edit rng: random.Rng) -> List<Text> {
+// The list after up to six changes, each to a stretch of any length. They may overlap or touch.
+pub fn after_changes_of_any_size(words: [Text], edit rng: random.Rng) -> List<Text> {
   var list = copy words
   for _ in 0..rng.below(7) {
     start = rng.below(list.size)
     end = rng.between(start + 1, list.size)
     (before, stretch, after) = (list[..start], list[start..end], list[end..])
     changed = match rng.below(5) {
-      0 => before + from_other_end(stretch) + after
-      1 => before + stretch.map(word => turned(word)) + after
+      0 => before + turned(stretch) + after
+      1 => before + stretch.map(word => opposite(word)) + after
       2 => before + after + stretch
-      else => mutated(list, edit rng)
+      else => after_one_small_change(list, edit rng)
     }
 
     if not changed.is_empty() { list = changed }
@@ -164,7 +165,7 @@ pub fn thinned(words: [Text], edit rng: random.Rng) -> List<Text> {
 
 // A list that has some of the words in another order, or disagrees with them in a few places, or
 // has nothing to do with them. It may have repeats.
-pub fn rival(words: [Text], edit rng: random.Rng) -> List<Text> {
+pub fn any_conflicting_list(words: [Text], edit rng: random.Rng) -> List<Text> {
   if rng.below(3) == 0 {
     var reordered = thinned(words, edit rng)
     rng.shuffle(edit reordered)
@@ -173,7 +174,7 @@ pub fn rival(words: [Text], edit rng: random.Rng) -> List<Text> {
 
   var list = if rng.below(2) == 0 { copy words } else { any_list(edit rng) }
   for _ in 0..rng.between(1, 6) {
-    changed = mutated(list, edit rng)
+    changed = after_one_small_change(list, edit rng)
     if not changed.is_empty() { list = changed }
   }
 
@@ -190,9 +191,10 @@ pub fn without_repeats(words: [Text]) -> List<Text> {
   words.group_by(word => "{segment_of(word)}").values().map(same => copy same[0])
 }
 
-// The same list, read from its other end.
-pub fn from_other_end(words: [Text]) -> List<Text> { words.reversed().map(word => turned(word)) }
+// The same list, read from its other end. The model uses this, so it's apart from changes.stet's.
+pub fn turned(words: [Text]) -> List<Text> { words.reversed().map(word => opposite(word)) }
 
-fn turned(word: Str) -> Text {
+// The same segment, read the other way.
+fn opposite(word: Str) -> Text {
   if word.strip_suffix("-") is some(name) { name } else { "{word}-" }
 }
