@@ -108,16 +108,20 @@ fn parse_line(bytes: [u8], edit segments: Names) -> Variety? {
     fail Problem.control_character
   }
 
-  line = unicode.trim(without_comment(whole))
-  if line.is_empty() { return none }
-  if stray_invisible(line) is some(c) { fail Problem.invisible(c) }
+  (written_name, after_colon) = cut_line(whole)
+  if after_colon is none and unicode.trim(written_name).is_empty() { return none }
 
-  (before, some(list)) = line.cut(':') else fail Problem.no_colon
+  // An invisible character would hide a sign or a #, or make two names differ that look the same.
+  if stray_invisible_in_name(written_name) is some(c) { fail Problem.invisible(c) }
+  list = after_colon else fail Problem.no_colon
+  for c in list.chars {
+    if unicode.is_default_ignorable(c) { fail Problem.invisible(c) }
+  }
 
   // The colon may be a segment's, as in `b chr1:1-5 chr1:6-9`, or two lines may have run together.
   if list.has(':') and list[0] is not ' ' | '\t' { fail Problem.unclear_colon }
 
-  name = variety_name(before)
+  name = variety_name(written_name)
   if name.is_empty() { fail Problem.no_name }
 
   var passes = List<Pass>()
@@ -133,27 +137,35 @@ fn parse_line(bytes: [u8], edit segments: Names) -> Variety? {
 // A run of spaces counts as one, and those at the ends don't count.
 pub fn variety_name(written: Str) -> Text { unicode.words(written).join(" ") }
 
-// A # inside a word is part of a name, as in the pangenome style `Col-0#1#chr4`. A word starts
-// after a space, the name's colon, or a comma in the list.
-fn without_comment(line: Str) -> Str {
-  var starts_word = true, is_in_list = false
-  for (at, c) in unicode.char_indices(line) {
-    if c == '#' and starts_word { return line[..at] }
-    starts_word = c.is_space() or c == if is_in_list { ',' } else { ':' }
-    if c == ':' { is_in_list = true }
-  }
-
-  line
+// Drops a line's comment, and cuts the rest at its first colon into a variety's name and its list.
+// There's no list if there's no colon before the comment.
+fn cut_line(line: Str) -> (Str, Str?) {
+  (name, after_colon) = line.cut(':')
+  if find_comment(name, c => c.is_space()) is some(at) { return (name[..at], none) }
+  list = after_colon else return (name, none)
+  end = find_comment(list, c => c.is_space() or c == ',') else list.size
+  (name, list[..end])
 }
 
-// An invisible character would hide a sign or a #, or make two names differ that look the same. But
-// a variety's name may have one after a character that isn't ASCII, as some scripts need.
-fn stray_invisible(line: Str) -> Char? {
-  var is_in_name = true, is_allowed = false
-  for c in line.chars {
-    if c == ':' { is_in_name = false }
+// Finds the first # that starts a word. One inside a word is part of a name, as in the pangenome
+// style `Col-0#1#chr4`.
+fn find_comment(text: Str, is_separator: fn(Char) -> Bool) -> Size? {
+  var starts_word = true
+  for (at, c) in unicode.char_indices(text) {
+    if c == '#' and starts_word { return at }
+    starts_word = is_separator(c)
+  }
+
+  none
+}
+
+// A variety's name may have an invisible character after one that isn't ASCII, as some scripts
+// need.
+fn stray_invisible_in_name(name: Str) -> Char? {
+  var is_allowed = false
+  for c in name.chars {
     if not unicode.is_default_ignorable(c) {
-      is_allowed = is_in_name and c > '\u{7f}' and not c.is_space()
+      is_allowed = c > '\u{7f}' and not c.is_space()
     } else if not is_allowed {
       return c
     }
