@@ -56,16 +56,34 @@ fn Problem.message(self) -> Text {
   }
 }
 
-// Numbers names in the order that they're met, and keeps each as it was first written. Two that
-// only differ in how their accents are stored are one name.
-type Names { numbers: Map<Text, Size> = Map(), written: List<Text> = [] }
+// Numbers the segments in the order that they're met, and keeps each name as it was first written.
+// Two that only differ in how their accents are stored are one name.
+type SegmentNames { numbers: Map<Text, Size> = Map(), written: List<Text> = [] }
   claim every at, name in @written { @numbers.get(unicode.nfc(name)) == at }
   claim every _, at in @numbers { at < @written.size }
 
-fn Names.number(edit self, name: Str) -> Size {
+fn SegmentNames.number(edit self, name: Str) -> Size {
   number = @numbers.get_or_insert(unicode.nfc(name), @written.size)
   if number == @written.size { @written.push(name) }
   number
+}
+
+// Two varieties' names are the same exactly when their keys are.
+type VarietyName { shown: Text, key: Text }
+  claim @key == unicode.nfc(@shown)
+
+// A run of spaces counts as one. Those at the ends don't count, and nor does how accents are
+// stored.
+fn VarietyName.new(written: Str) -> VarietyName {
+  shown = unicode.words(written).join(" ")
+  key = unicode.nfc(shown)
+  VarietyName { shown, key }
+}
+
+// The variety that has this name, in any way that a file could write it.
+pub fn find_variety(varieties: [Variety], name: Str) -> read Variety? {
+  wanted = VarietyName(name)
+  varieties.first_where(variety => VarietyName(variety.name).key == wanted.key)
 }
 
 pub fn parse(input: [u8]) -> Panel {
@@ -75,21 +93,22 @@ pub fn parse(input: [u8]) -> Panel {
     result.varieties.all_distinct(variety => unicode.nfc(variety.name))
   }
 
-  var segments = Names {}, names = Names {}, varieties = List<Variety>()
+  var segments = SegmentNames {}, varieties = List<Variety>(), position_by_key = Map<Text, Size>()
   for index, bytes in lines(input) {
-    invariant names.written == varieties.map(variety => variety.name)
+    invariant every variety in varieties { position_by_key.has(unicode.nfc(variety.name)) }
+    invariant varieties.all_distinct(variety => unicode.nfc(variety.name))
 
-    variety = parse_line(bytes, edit segments) catch problem {
+    parsed = parse_line(bytes, edit segments) catch problem {
       fail Error.bad_line(index + 1, problem)
     }
 
-    if variety is some(found) {
-      if varieties.get(names.number(found.name)) is some(earlier) {
-        fail Error.bad_line(index + 1, :name_taken(earlier.name))
-      }
-
-      varieties.push(found)
+    (name, passes) = take parsed else continue
+    if position_by_key.get(name.key) is some(earlier) {
+      fail Error.bad_line(index + 1, :name_taken(varieties[earlier].name))
     }
+
+    position_by_key[name.key] = varieties.size
+    varieties.push(Variety { name: name.shown, passes })
   }
 
   if varieties.is_empty() { fail Error.no_varieties }
@@ -101,8 +120,8 @@ pub fn lines(input: [u8]) -> List<[u8]> {
   input.split('\n').list().map(line => line.strip_prefix("\u{feff}") else line)
 }
 
-// Returns none for a line that's blank or only a comment.
-fn parse_line(bytes: [u8], edit segments: Names) -> Variety? {
+// Returns a variety's name and its list, or none for a line that's blank or only a comment.
+fn parse_line(bytes: [u8], edit segments: SegmentNames) -> (VarietyName, List<Pass>)? {
   whole = bytes.utf8() else fail Problem.not_utf8
   if whole.trim_end().char_list().any(c => c != '\t' and c.is_unsafe_to_print()) {
     fail Problem.control_character
@@ -121,8 +140,8 @@ fn parse_line(bytes: [u8], edit segments: Names) -> Variety? {
   // The colon may be a segment's, as in `b chr1:1-5 chr1:6-9`, or two lines may have run together.
   if list.has(':') and list[0] is not ' ' | '\t' { fail Problem.unclear_colon }
 
-  name = variety_name(written_name)
-  if name.is_empty() { fail Problem.no_name }
+  name = VarietyName(written_name)
+  if name.shown.is_empty() { fail Problem.no_name }
 
   var passes = List<Pass>()
   for word in unicode.words(list.replace(",", " ")) {
@@ -130,12 +149,9 @@ fn parse_line(bytes: [u8], edit segments: Names) -> Variety? {
     passes.push(Pass { segment: segments.number(segment_name), direction })
   }
 
-  if passes.is_empty() { fail Problem.no_segments(name) }
-  Variety { name, passes }
+  if passes.is_empty() { fail Problem.no_segments(name.shown) }
+  (name, passes)
 }
-
-// A run of spaces counts as one, and those at the ends don't count.
-pub fn variety_name(written: Str) -> Text { unicode.words(written).join(" ") }
 
 // Drops a line's comment, and cuts the rest at its first colon into a variety's name and its list.
 // There's no list if there's no colon before the comment.

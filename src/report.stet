@@ -1,5 +1,4 @@
 // The table of which varieties share each change from a reference.
-import unicode
 import ./changes { Change }
 import ./panel { Panel, Pass, Variety }
 import ./shortening { Kept }
@@ -16,10 +15,7 @@ pub fn find_reference(varieties: [Variety], name: Str?) -> read Variety? {
     }
   }
 
-  if name is some(given) {
-    wanted = unicode.nfc(panel.variety_name(given))
-    return varieties.first_where(variety => unicode.nfc(variety.name) == wanted)
-  }
+  if name is some(given) { return panel.find_variety(varieties, given) }
 
   var counts = Map<List<Pass>, Int>()
   for at, variety in varieties {
