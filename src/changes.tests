@@ -6,10 +6,11 @@ import ./samples { SmallList, after_changes_of_any_size, segment_of }
 // Each change as in "1 inversion: B C > C- B-", by position.
 fn found(reference: Str, variety: Str) -> Text {
   described = panel.parse("r: {reference}\nv: {variety}")
+  names = described.segment_names
   changes = find(described.varieties[0].passes, described.varieties[1].passes)
   lines = changes.sorted_by(change => (change.position, change.from.size)).map(change => {
     kind = change.kind.map(word => word.name).join("+")
-    line(change.position, kind, described.spell(change.from), described.spell(change.to))
+    line(change.position, kind, panel.spell(change.from, names), panel.spell(change.to, names))
   })
 
   lines.join("; ")
@@ -100,7 +101,7 @@ fn made(text: Str) -> Text {
   })
 
   list = applied(changes, described.varieties[0].passes) else return "no fit"
-  described.spell(list)
+  panel.spell(list, described.segment_names)
 }
 
 fn passes_in(text: Str) -> List<Pass> {

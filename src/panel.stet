@@ -211,9 +211,7 @@ fn parse_word(word: Str) -> (Str, Direction) {
 fn is_dash(c: Char) -> Bool { unicode.category(c) is :dash_punctuation or c == '\u{2212}' }
 
 // Writes the passes as a file would, as in "A C- B- D".
-pub fn Panel.spell(self, passes: [Pass]) -> Text { spell_with(@segment_names, passes) }
-
-pub fn spell_with(segment_names: [Text], passes: [Pass]) -> Text {
+pub fn spell(passes: [Pass], segment_names: [Text]) -> Text {
   words = passes.map(pass => {
     sign = if pass.direction is :backward { "-" } else { "" }
     "{segment_names[pass.segment]}{sign}"

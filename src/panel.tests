@@ -4,7 +4,8 @@ import ./samples { Letter, SmallPanel, segment_of }
 // Parses the text, and writes it out again in a standard form.
 fn tidied(text: [u8]) -> Text {
   panel = parse(text)
-  panel.varieties.map(variety => "{variety.name}: {panel.spell(variety.passes)}").join("; ")
+  names = panel.segment_names
+  panel.varieties.map(variety => "{variety.name}: {spell(variety.passes, names)}").join("; ")
 }
 
 test "segments are numbered as they first appear" {

@@ -75,7 +75,8 @@ fn draw_map(described: Panel, made: Plan, shown: [Text]) -> Section {
   spread = geometry.spread(made, column_widths(shown, made), label_widths)
 
   drawn = List.filled_by(made.strands.size, index => {
-    tooltip = "{names(made.strands[index])}: {described.spell(made.strands[index].passes)}"
+    strand = made.strands[index]
+    tooltip = "{names(strand)}: {panel.spell(strand.passes, described.segment_names)}"
     width = made.tracks[index].width
     draw_strand(spread.outlines[index], width, style.color(index), labels[index], tooltip)
   })

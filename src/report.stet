@@ -46,10 +46,10 @@ pub fn write(described: Panel, reference: Variety, short: Kept? = none) -> Text 
     fields = [
       reference.name,
       "{change.position}",
-      spell(shown, reference.passes[..change.position].last_items(1)),
+      dash_if_empty(panel.spell(reference.passes[..change.position].last_items(1), shown)),
       change.kind.map(word => word.name).join("+"),
-      spell(shown, change.from),
-      spell(shown, change.to),
+      dash_if_empty(panel.spell(change.from, shown)),
+      dash_if_empty(panel.spell(change.to, shown)),
       "{row.varieties.size}",
       row.varieties.map(index => described.varieties[index].name[..]).join(":"),
     ]
@@ -60,8 +60,8 @@ pub fn write(described: Panel, reference: Variety, short: Kept? = none) -> Text 
   text
 }
 
-fn spell(shown: [Text], passes: [Pass]) -> Text {
-  if passes.is_empty() { "-" } else { panel.spell_with(shown, passes) }
+fn dash_if_empty(take field: Text) -> Text {
+  if field.is_empty() { "-" } else { field }
 }
 
 fn find_rows(reference: [Pass], varieties: [Variety]) -> List<Row> {
