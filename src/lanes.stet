@@ -221,14 +221,14 @@ fn segment_blocks(tracks: [Track], columns: [Int]) -> List<Block> {
   blocks
 }
 
-fn detour_blocks(tracks: [Track], boxes: [Block]) -> List<Detours> {
+fn detour_blocks(tracks: [Track], by_segment: [Block]) -> List<Detours> {
   claim every group in result {
     group.block.through is none and group.block.is_true_to(tracks)
   }
 
   var is_home = tracks.map(track => List.filled(track.runs.size, false))
-  for box in boxes {
-    for lane in box.lanes { is_home[lane.track][lane.run] = lane.is_home }
+  for block in by_segment {
+    for lane in block.lanes { is_home[lane.track][lane.run] = lane.is_home }
   }
 
   var groups = Map<(Span, Bool), Detours>()

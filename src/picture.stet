@@ -15,6 +15,16 @@ const label_offset = 14  // From a strand's tip to its label, past the dot or th
 const max_label_width = 170
 const casing = 2  // The white edge that shows which strand is on top at a crossing.
 
+// From left to right, a box has its name and then its arrow. Its column leaves room for these.
+const name_inset = 8       // From the box's left edge to the name.
+const arrow_clearance = 7  // The least room between the name and the arrow.
+const arrow_inset = 15     // From the arrow's base to the edge that it points at.
+const arrow_length = 8
+const room_beside_name = name_inset + arrow_clearance + arrow_inset
+
+// A flipped box has its arrow first, and its name 5 pixels after that. It needs no more room.
+const flipped_name_inset = arrow_inset + 5
+
 pub fn draw(described: Panel, title: Str, short: Kept? = none) -> Html {
   made = plan.make(described)
   sections = [
@@ -114,7 +124,7 @@ fn label(strand: Strand) -> Text {
 fn column_widths(shown: [Text], made: Plan) -> List<Int> {
   var widths = List.filled(made.column_count, min_box_width)
   for segment, column in made.columns {
-    needed = style.text_width(shown[segment], font_size) + 30
+    needed = style.text_width(shown[segment], font_size) + room_beside_name
     widths[column] = max(widths[column], needed.round_up(2))
   }
 
@@ -147,12 +157,13 @@ fn draw_segment(name: Str, is_flipped: Bool, column: Column, box: Extent) -> Htm
   }
 
   dashes = if is_flipped { "5 3" } else { "none" }
-  (text_x, arrow) = if is_flipped {
-    (column.left + 20, "M{column.left + 15} {box.top + 7} v9 l-8 -4.5 z")
+  (text_x, arrow_x, to_point) = if is_flipped {
+    (column.left + flipped_name_inset, column.left + arrow_inset, -arrow_length)
   } else {
-    (column.left + 8, "M{column.right - 15} {box.top + 7} v9 l8 -4.5 z")
+    (column.left + name_inset, column.right - arrow_inset, arrow_length)
   }
 
+  arrow = "M{arrow_x} {box.top + 7} v9 l{to_point} -4.5 z"
   """
     <g class="{class}">
     <rect x="{column.left}" y="{box.top}" width="{column.right - column.left}" height="{box.bottom - box.top}" rx="6" fill="{ink}" fill-opacity="0.1" stroke="{ink}" stroke-width="1.25" stroke-dasharray="{dashes}" pointer-events="none"/>

@@ -142,7 +142,9 @@ test "every strand can be followed through the saved crowded panels" {
 }
 
 test "keeping strands apart adds at most 5% to the size of a crowded map" {
-  // The width and height of each map if strands may overlap, with the strands in the same order.
+  // The width and height of each map if strands may overlap. They change with the layout. To get
+  // them again, make Bends.length in geometry.stet return `gentle` for a moment, run `stet build`,
+  // and read the first line of the SVG that tmp/main prints for each file in test/crowded/.
   tightest = [(3420, 584), (3111, 627), (1841, 772), (21496, 1590), (80671, 3400)]
   at = each(0..tightest.size)
   svg = svg_of(crowded_panels[at].1.utf8() else panic("a panel is text"))

@@ -32,25 +32,35 @@ pub fn text_width(text: Str, size: Int) -> Int {
   (unicode.nfc(text).char_list().sum(c => percent_of_font_size(c)) * size).ceil_div(100)
 }
 
+// A row of letters or signs has at least the width of its widest, as Chromium draws it in bold
+// Liberation Sans, whose widths are Arial's. To measure a character, set a canvas's font to
+// "bold 100px Liberation Sans" and call measureText. test/lettering.py has Chromium check a map for
+// every Latin, Greek and Cyrillic letter, and for …, — and №. It doesn't try the other signs.
 fn percent_of_font_size(c: Char) -> Int {
   match c {
+    // ASCII. These are generous: the widest in each row measure 33, 39, 98, 61 and 78.
     'i' | 'j' | 'l' | 'I' | ' ' | '.' | ',' | ':' | '-' => 38
     'f' | 'r' | 't' => 48
     'm' | 'w' | 'M' | 'W' | '@' | '%' => 105
     'a'..='z' | '0'..='9' => 66
     ' '..='~' => 80
+
+    // The everyday letters and signs that measure more than 80. They go up to 94 (œ) and 112 (№).
     'æ' | 'œ' | 'Ŵ' | '¼' | '½' | '¾' => 95
     'Έ' | 'Ή' | 'Ό' | 'Ύ' | 'Ώ' | 'Μ' | 'Φ' | 'Ψ' | 'Ω' | 'ω' | 'ώ' => 95
     'Ђ' | 'Ћ' | 'Ж' | 'М' | 'Ф' | 'Ъ' | 'ф' | 'ш' | 'щ' | 'ы' | 'ю' | 'њ' => 95
     'Æ' | 'Œ' | 'Љ' | 'Њ' | 'Ш' | 'Щ' | 'Ы' | 'Ю' | 'љ' => 115
     '…' | '—' | '―' | '‰' | '™' | '№' => 115
 
-    // The rest of the everyday letters, which every version of those fonts has.
+    // The rest of the everyday letters, which every version of those fonts has. Up to 79 (Ĳ).
     '\u{a0}'..='ſ' | 'Ș'..='ț' | 'Ά'..='ώ' | 'Ѐ'..='џ' | 'Ґ' | 'ґ' => 80
 
-    // A rarer letter, or one with an accent left over, may be borrowed from a wider font.
+    // A rarer letter, or one with an accent left over, may be borrowed from a wider font. The
+    // widest measured 142 (Ǆ).
     '\u{300}'..='\u{36f}' => 30
     _ if unicode.script(c) is :latin | :greek | :cyrillic => 150
+
+    // Anything else is a guess, by how many of a terminal's cells it fills.
     else => [0, 80, 120][unicode.char_width(c)]
   }
 }
