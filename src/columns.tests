@@ -1,10 +1,8 @@
-import ./order
+import ./ordering { order_of }
 import ./samples { SmallPanel }
 
 fn columns_of(described: panel.Panel) -> List<Int> {
-  gathered = strands.gather(described.varieties)
-  is_flipped = strands.flips(described.segment_names.size, described.varieties)
-  assign(order.find(gathered, is_flipped), gathered)
+  assign(order_of(described), strands.gather(described.varieties))
 }
 
 // The columns from left to right, with a / between stacked segments.
@@ -36,9 +34,7 @@ test "the columns start at 0 and none is empty" (small: SmallPanel) {
 
 test "each variety's segments keep the order that was found" (small: SmallPanel) {
   described = panel.parse(small.file())
-  is_flipped = strands.flips(described.segment_names.size, described.varieties)
-  found = order.find(strands.gather(described.varieties), is_flipped)
-  assigned = columns_of(described)
+  (found, assigned) = (order_of(described), columns_of(described))
   for variety in described.varieties {
     carried = found.filter(segment => variety.passes.any(pass => pass.segment == segment))
     expect carried.map(segment => assigned[segment]).is_sorted()

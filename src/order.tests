@@ -1,11 +1,10 @@
 import random
+import ./ordering { order_of }
 import ./samples { Letter, SmallList, SmallPanel, list_of, segments_of, without_repeats }
 
 fn ordered(text: Str) -> Text {
   described = panel.parse(text)
-  is_flipped = strands.flips(described.segment_names.size, described.varieties)
-  found = find(strands.gather(described.varieties), is_flipped)
-  found.map(segment => described.segment_names[segment]).join(" ")
+  order_of(described).map(segment => described.segment_names[segment]).join(" ")
 }
 
 test ordered {
@@ -73,7 +72,10 @@ test "a list that more than half of the varieties have is followed" (
   expect follows(found, majority)
 }
 
-test "that holds whichever way the segments are read" (small: SmallPanel, common: SmallList) {
+test "with no repeats, the majority's list is followed whichever way its segments are read" (
+  small: SmallPanel,
+  common: SmallList,
+) {
   majority = without_repeats(common.words())
   others = small.lists().map(words => without_repeats(words))
   found = ordered(samples.file(others + List.filled(others.size + 1, majority)))

@@ -6,13 +6,25 @@ import ./samples { SmallPanel, list_of, segment_of }
 
 fn svg_of(text: Str, short: Kept? = none) -> Text { draw(panel.parse(text), "Title", short).xml() }
 
-test "following a variety's strand gives back its list" (small: SmallPanel) {
-  svg = svg_of(small.file())
-  for index, words in small.lists() {
-    own = lines(svg).filter(line => line.names.has("v{index}"))
-    expect own.size == 1
-    expect follow(own[0], panes(svg)) == words.join(" ")
-  }
+// Expects that each variety's strand has clear tips, gives back its line of the file, and only
+// touches another where they cross.
+fn expect_readable(file: Str) {
+  svg = svg_of(file)
+  (drawn, boxes) = (lines(svg), panes(svg))
+  expect overlaps(drawn) == []
+  expect pinches(drawn) == []
+  expect covered_tips(drawn, boxes) == []
+
+  read_back = drawn.flat_map(line => {
+    list = follow(line, boxes)
+    line.names.map(name => "{name}: {list}")
+  })
+
+  expect read_back.sorted().join("\n") == file.lines().sorted().join("\n")
+}
+
+test "every strand can be followed through a small panel" (small: SmallPanel) {
+  expect_readable(small.file())
 }
 
 test "there's one strand for each list, and it's thick only if it's shared" (
@@ -98,15 +110,6 @@ test "strands that have lost the same end lie side by side" {
   expect names.contains("p q") or names.contains("q p")
 }
 
-test "no strand runs along another, or along itself" (small: SmallPanel) {
-  expect overlaps(lines(svg_of(small.file()))) == []
-}
-
-test "nothing covers a strand's dot, arrowhead or names" (small: SmallPanel) {
-  svg = svg_of(small.file())
-  expect covered_tips(lines(svg), panes(svg)) == []
-}
-
 fn tooltips(svg: Str) -> List<Text> {
   svg.split_text("<title>")[1..].map(rest => "{rest.cut('<').0}")
 }
@@ -115,23 +118,6 @@ test "pointing at a strand shows its names and its list" (small: SmallPanel) {
   svg = svg_of(small.file())
   expect tooltips(svg)
     == lines(svg).map(line => "{line.names.join(", ")}: {follow(line, panes(svg))}")
-}
-
-// Expects that each variety's strand has clear tips, gives back its line of the file, and only
-// touches another where they cross.
-fn expect_readable(file: Str) {
-  svg = svg_of(file)
-  (drawn, boxes) = (lines(svg), panes(svg))
-  expect overlaps(drawn) == []
-  expect pinches(drawn) == []
-  expect covered_tips(drawn, boxes) == []
-
-  read_back = drawn.flat_map(line => {
-    list = follow(line, boxes)
-    line.names.map(name => "{name}: {list}")
-  })
-
-  expect read_back.sorted().join("\n") == file.lines().sorted().join("\n")
 }
 
 const crowded_panels = embed "../test/crowded/"
@@ -154,10 +140,6 @@ test "keeping strands apart adds at most 5% to the size of a crowded map" {
 
 test "every strand can be followed through a crowded panel of related varieties" (seed: u64) {
   expect_readable(samples.family(seed))
-}
-
-test "curves only touch if they cross" (small: SmallPanel) {
-  expect pinches(lines(svg_of(small.file()))) == []
 }
 
 test "a wide turnaround doesn't cut the corner of a tight one inside it" {
