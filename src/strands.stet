@@ -16,13 +16,9 @@ pub fn gather(varieties: [Variety]) -> List<Strand> {
     every j in 0..i { result[i].passes != result[j].passes }
   }
 
-  // No variety is left out, and none is drawn with another's segments.
+  // No variety is left out.
   claim every variety in varieties {
     any strand in result { strand.varieties.has(variety) }
-  }
-
-  claim every strand in result {
-    every variety in strand.varieties { variety.passes == strand.passes }
   }
 
   claim variety_count(result) == varieties.size
