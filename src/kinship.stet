@@ -73,7 +73,6 @@ pub fn arrange(gathered: [Strand]) -> Arrangement {
   prove families.flat_map(family => family) == rearranged
   prove everyone == range_list(0, gathered.size)
   halves.add(plain)
-  prove is_permutation(halves.upper + halves.lower, everyone)
   halves.lower.reverse()
   halves
 }

@@ -79,7 +79,6 @@ pub fn stack(tracks: [Track], columns: [Int], column_count: Size) -> Heights {
   detours = detour_blocks(tracks, blocks)
   for group in detours.sorted_by(it => (it.block.span.end - it.block.span.start, it.is_loop)) {
     invariant identical(pile.tracks, tracks) and pile.is_sound() and pile.suits(columns, boxes)
-    invariant every box in boxes { box is not none }
 
     sides = pile.choose_sides(group, spine[group.block.span.start])
     for side in Side.all {

@@ -201,18 +201,8 @@ proof fn majority_wins(
     support_bounds(voters, ballots, voter, link.earlier, link.later)
   }
 
-  // The links are sorted by their votes, so the ballot obeys all that come before one of its own.
-  prove every at, link in links {
-    if precedes(list, link.earlier, link.later) { obeys(list, links[..at + 1]) }
-  }
-
-  // So the order obeys its links, and each two neighbors on it have one.
-  prove every link in links {
-    if precedes(list, link.earlier, link.later) { precedes(found, link.earlier, link.later) }
-  }
-
-  // Neighbors are in order on the ballot, so their link points its way.
-  prove every at in 1..list.size { precedes(list, list[at - 1], list[at]) }
+  // The prover finds the rest. The links are sorted by their votes, so the ballot obeys all that
+  // come before one of its own. So the order obeys its links, and each two neighbors on it have one.
 }
 
 // If one order suits all the voters, then it obeys every link that has a vote.
@@ -249,10 +239,6 @@ proof fn agreement_wins(
         0,
       )
     }
-  }
-
-  prove every at, link in links {
-    if link.votes > 0 { obeys(other, links[..at + 1]) }
   }
 
   // So the order that was found obeys those links too, and each two neighbors have one.

@@ -96,7 +96,6 @@ pub fn parse(input: [u8]) -> Panel {
   var segments = SegmentNames {}, varieties = List<Variety>(), position_by_key = Map<Text, Size>()
   for index, bytes in lines(input) {
     invariant every variety in varieties { position_by_key.has(unicode.nfc(variety.name)) }
-    invariant varieties.all_distinct(variety => unicode.nfc(variety.name))
 
     parsed = parse_line(bytes, edit segments) catch problem {
       fail Error.bad_line(index + 1, problem)

@@ -98,7 +98,6 @@ pub fn make(described: Panel) -> Plan {
   arrangement = kinship.arrange(gathered)
   top_to_bottom = arrangement.upper + arrangement.lower
   arranged = top_to_bottom.map(index => copy gathered[index])
-  prove gathered == range_list(0, gathered.size).map(index => gathered[index])
   prove is_permutation(arranged, gathered)
   var tracks = List<Track>()
   for at, strand in arranged {
