@@ -60,7 +60,6 @@ pub fn stack(tracks: [Track], columns: [Int], column_count: Size) -> Heights {
   blocks = segment_blocks(tracks, columns)
   segments = List.filled_by(blocks.size, at => at)
   busiest_first = segments.sorted_by(at => -pile.traffic(blocks[at]))
-  prove busiest_first.all_distinct(segment => segment)
   for placed, segment in busiest_first {
     invariant identical(pile.tracks, tracks) and pile.is_sound() and pile.suits(columns, boxes)
     invariant every later in placed..busiest_first.size { boxes[busiest_first[later]] is none }

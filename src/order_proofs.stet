@@ -202,7 +202,8 @@ proof fn majority_wins(
   }
 
   // The prover finds the rest. The links are sorted by their votes, so the ballot obeys all that
-  // come before one of its own. So the order obeys its links, and each two neighbors on it have one.
+  // come before one of its own. So the order obeys its links, and each two neighbors on it have
+  // one.
 }
 
 // If one order suits all the voters, then it obeys every link that has a vote.
