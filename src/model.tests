@@ -1,5 +1,5 @@
-// A slow, plain version of the report, written from its rules in NOTES.md. It works on words such
-// as "B-", and shares no code with the program.
+// A slow, plain version of the report, written from its rules in README.md and its steps in
+// NOTES.md. It works on words such as "B-", and shares no code with the program.
 import ./samples
 
 // Step 1. Each pair is a position in the reference and one in the variety.

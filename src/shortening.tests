@@ -48,7 +48,7 @@ type FewKept = Int where 1 <= it <= 5
 fn stored(name: [Character]) -> Text { name.map(character => character.stored).join("") }
 fn seen(name: [Character]) -> Text { name.map(character => character.seen).join("") }
 
-// A slow, plain version of the rules in NOTES.md, which needs no Unicode tables.
+// A slow, plain version of the rules in README.md, which needs no Unicode tables.
 fn modeled(names: [Name], kept: Int) -> List<List<Character>> {
   cut = names.map(name => {
     if name.size <= kept + 1 { copy name[..] } else { [Character.ellipsis] + name.last_items(kept) }
